@@ -1,0 +1,104 @@
+// The bare nested values that SECS-II messages are made of.
+
+// An item's type. `tag` is how SML and the request spell it.
+pub table Format | tag: Str {
+  ascii          | "A"
+  binary         | "B"
+  boolean        | "BOOLEAN"
+  int1           | "I1"
+  int2           | "I2"
+  int4           | "I4"
+  int8           | "I8"
+  uint1          | "U1"
+  uint2          | "U2"
+  uint4          | "U4"
+  uint8          | "U8"
+  float4         | "F4"
+  float8         | "F8"
+}
+
+// A float keeps the digits that were logged, so that no measurement is rounded on its way through.
+pub type Value = integer(i128) | float(Text) | text(Text) | boolean(Bool)
+
+pub type Item =
+  | list(List<Item>)
+  | values(Format, List<Value>)  // A whole string is one value.
+  | malformed(Text)  // An item that contradicts its own type or count, with what's wrong.
+
+pub fn Format.from_tag(tag: Str) -> Format? {
+  for format in Format.all {
+    if format.tag.equals_no_case_ascii(tag) { return format }
+  }
+
+  none
+}
+
+// Whether this is a type of integer, and the number is in its range.
+pub fn Format.holds(self, number: i128) -> Bool {
+  match self {
+    :int1 => -0x80 <= number <= 0x7f
+    :int2 => -0x8000 <= number <= 0x7fff
+    :int4 => -0x8000_0000 <= number <= 0x7fff_ffff
+    :int8 => Int.min_value() <= number <= Int.max_value()
+    :uint1 => 0 <= number <= 0xff
+    :uint2 => 0 <= number <= 0xffff
+    :uint4 => 0 <= number <= 0xffff_ffff
+    :uint8 => 0 <= number <= 0xffff_ffff_ffff_ffff
+    :ascii | :binary | :boolean | :float4 | :float8 => false
+  }
+}
+
+// Reads one unquoted word as a value of this type. In a string, that's a character's code.
+pub fn Format.parse(self, word: Str) -> Value? {
+  match self {
+    :ascii => {
+      code = try u8.of(try parse_integer(word))
+      if code < 0x80 { :text("{Char(code)}") } else { none }
+    }
+    :binary => :integer(try u8.of(try parse_integer(word)))
+    :boolean => :boolean(try parse_boolean(word.lower_ascii()))
+    :float4 => float_value(word, try word.to_f32())
+    :float8 => float_value(word, try word.to_float())
+    :int1 | :int2 | :int4 | :int8 | :uint1 | :uint2 | :uint4 | :uint8 => {
+      number = try parse_integer(word)
+      if @holds(number) { :integer(number) } else { none }
+    }
+  }
+}
+
+// Reads a decimal number, or a hexadecimal one after 0x.
+pub fn parse_integer(word: Str) -> i128? {
+  digits = word.strip_prefix("0x") else return i128.parse(word) catch _ { none }
+  if digits.is_empty() { return none }
+  var number: i128 = 0
+  for digit in digits.bytes {
+    number = try (try number.checked_mul(16)).checked_add(try digit.to_digit(16))
+  }
+
+  number
+}
+
+table parse_boolean(word: Str) -> Bool? {
+  "true" or "t" or "1" or "0x01"  => true
+  "false" or "f" or "0" or "0x00" => false
+  else                            => none
+}
+
+// Returns none for a number so small that its type could only hold it as zero.
+fn float_value(word: Str, nearest: F64) -> Value? {
+  if nearest == 0.0 and word.lower_ascii().cut('e').0.bytes.any(byte => byte is '1'..='9') {
+    return none
+  }
+
+  :float(word)
+}
+
+pub Value is Shown {
+  fn text(self) -> Text {
+    match self {
+      :integer(number) => "{number}"
+      :float(text) | :text(text) => text
+      :boolean(truth) => "{truth}"
+    }
+  }
+}
