@@ -1,0 +1,68 @@
+import ./helpers { message }
+
+fn item(text: Str) -> Item? { message("S1F1 {text} .").body }
+
+test "messages are read in order, each with its line" {
+  var reader = Reader.new("\u{feff}// hello\r\nS1F1 W #0x10.\r\n\r\n/* a\nb */ s1f2\n<L [0]>\n.\n")
+  expect reader.next() == Message { stream: 1, function: 1, wants_reply: true, transaction: 16 }
+  expect reader.line == 2
+  expect reader.next() == Message { stream: 1, function: 2, body: :list([]) }
+  expect reader.line == 5
+  expect reader.next() is none
+}
+
+test item {
+  `<U2[2] 1 2>`             => :values(:uint2, [:integer(1), :integer(2)])
+  `<F4 1.50 /* C */>`       => :values(:float4, [:float("1.50")])
+  `<A>`                     => :values(:ascii, [:text("")])
+  `<A [6] "a>//" 0x21 '"'>` => :values(:ascii, [:text(`a>//!"`)])
+  `<L [2] <L>>`             => :malformed("an item marked L [2] that holds 1")
+  `<F4 [1] 1 2>`            => :malformed("an item marked F4 [1] that holds 2")
+  `<A [1] "ab">`            => :malformed("an item marked A [1] that holds 2")
+  `<L <U1 256>>`            => :list([:malformed("256, which U1 can't hold")])
+  `<F4 "1.5">`              => :malformed("a string that F4 can't hold")
+  `<A "5°">`                => :malformed("a string that A can't hold")
+  `<J "x">`                 => :malformed(`an item of the unknown type "J"`)
+}
+
+test "broken structure is refused, with its line" {
+  text = each(
+    "hello",
+    "S1F256 .",
+    "S1F1",
+    "S1F1 #x .",
+    "S1F1 <L <U1 1> .",
+    "S1F1 <U1 1",
+    "S1F1 <L [x]> .",
+    "S1F1 <L> <L> .",
+    "S1F1 <A \"a\n\"> .",
+  )
+  expect message("\n{text}") fails SyntaxError { line: 2, .. }
+}
+
+expect message("S1F1 " + "<L".repeat(5000)) fails SyntaxError {
+  reason: "lists are nested too deeply",
+  ..,
+}
+
+type Sample = group(List<Sample>) | numbers(List<u64>) | string(List<Ascii>) | flag(Bool)
+
+fn Sample.item(self) -> Item {
+  match self {
+    :group(samples) => :list(samples.map(sample => sample.item()))
+    :numbers(numbers) => :values(:uint8, numbers.map(number => Value.integer(number)))
+    :string(codes) => :values(:ascii, [:text(codes.map(code => "{Char(code)}").join(""))])
+    :flag(truth) => :values(:boolean, [:boolean(truth)])
+  }
+}
+
+test "what's written reads back the same" (
+  stream: u8,
+  function: u8,
+  wants_reply: Bool,
+  transaction: u32?,
+  body: Sample?,
+) {
+  sent = Message { stream, function, wants_reply, transaction, body: body?.item() }
+  expect message(write(sent)) == sent
+}
