@@ -1,7 +1,42 @@
 // What several modules' tests share.
+import ./protocol
+import ./setup { Change, Setup }
 import ./sml { Message }
 
 pub fn message(text: Str) -> Message {
   var reader = sml.Reader.new(text)
   reader.next() else panic("the test gives a message")
+}
+
+// These return SML. Ids are given as in "100: 1 2, 101:", which is 100 with 1 and 2, and 101 with
+// none.
+pub fn define(entries: Str, number: Str = "") -> Text { "S2F33 W {number} {nested(entries)} .\n" }
+
+pub fn link(entries: Str, number: Str = "") -> Text { "S2F35 W {number} {nested(entries)} .\n" }
+
+pub fn enable(is_enabled: Bool, events: Str) -> Text {
+  "S2F37 W <L <BOOLEAN {is_enabled}> {ids(events)}> .\n"
+}
+
+fn ids(words: Str) -> Text { "<L{words.words().map(word => " <U4 {word}>").join("")}>" }
+
+fn nested(entries: Str) -> Text {
+  var text = ""
+  for entry in entries.split(',') {
+    if entry.cut(':') is (id, some(members)) { text += "<L <U4 {id}> {ids(members)}>" }
+  }
+
+  "<L <U4 0> <L {text}>>"
+}
+
+pub fn change(request: Message) -> Change {
+  kind = protocol.request_kind(request) else panic("the test gives a request")
+  protocol.read_change(kind, request.body) else panic("the test gives a valid request")
+}
+
+// The setup of a chamber that accepted all of these.
+pub fn setup_after(requests: [Text]) -> Setup {
+  var current = Setup.new()
+  for request in requests { current.apply(change(message(request))) }
+  current
 }
