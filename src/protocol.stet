@@ -55,3 +55,34 @@ fn read_each<T>(entries: [Item], read_entry: fn(Item) -> T?) -> List<T>? {
   for entry in entries { all.push(try read_entry(entry)) }
   all
 }
+
+pub type Answer = accepted | refused(code: i128) | aborted | unreadable
+
+// An abort (S2F0) has no kind, since it can end any request.
+pub data Reply { kind: Kind?, transaction: u32?, answer: Answer }
+
+pub fn read_reply(message: Message) -> Reply? {
+  if message.stream != 2 { return none }
+  transaction = message.transaction
+  if message.function == 0 { return Reply { kind: none, transaction, answer: :aborted } }
+  kind = try Kind.all.first_where(each => each.function == message.function - 1)
+  answer: Answer = match message.body {
+    some(:values(:binary, [:integer(code)])) => if code == 0 { :accepted } else { :refused(code) }
+    else => :unreadable
+  }
+
+  Reply { kind, transaction, answer }
+}
+
+// These are the standard's DRACK, LRACK and ERACK codes.
+pub table refusal_reason(kind: Kind, code: i128) -> Str {
+  :define or :link | 1 => "not enough space"
+  :define or :link | 2 => "invalid format"
+  :define          | 3 => "a report is already defined"
+  :define          | 4 => "a variable doesn't exist"
+  :link            | 3 => "an event is already linked"
+  :link            | 4 => "an event doesn't exist"
+  :link            | 5 => "a report doesn't exist"
+  :enable          | 1 => "an event doesn't exist"
+  _                | _ => "no standard meaning"
+}

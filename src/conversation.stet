@@ -1,0 +1,81 @@
+// Pairs the host's requests with the chamber's replies, and keeps the setup that was accepted.
+import ./protocol { Kind, Reply }
+import ./setup { Change, Setup }
+import ./sml { Message }
+
+// `change` is none if the request couldn't be read, which only matters if it's accepted.
+pub data Sent { line: Int, kind: Kind, transaction: u32?, change: Change? }
+
+pub Sent is Shown {
+  fn text(self) -> Text { "the S2F{@kind.function} on line {@line}" }
+}
+
+pub data Refusal { request: Sent, reason: Text }
+
+// The failure for a reply after which the chamber's definitions could only be guessed.
+pub data Unclear { line: Int, reason: Text }
+
+pub type Conversation { pub readonly setup: Setup, pub readonly unanswered: List<Sent> }
+
+pub fn Conversation.new() -> Conversation { Conversation { setup: Setup.new(), unanswered: [] } }
+
+// Takes in the next message, and returns the refusal if it's one.
+pub fn Conversation.hear(edit self, line: Int, message: Message) -> Refusal? {
+  // Only a reply of <B 0> to a waiting request, with its number, ever changes the setup.
+  claim identical(@setup, old @setup) or any sent in old @unanswered { accepts(message, sent) }
+
+  if protocol.request_kind(message) is some(kind) {
+    change = protocol.read_change(kind, message.body)
+    @unanswered.push(Sent { line, kind, transaction: message.transaction, change })
+    return none
+  }
+
+  reply = try protocol.read_reply(message)
+  request = @unanswered.remove(try find_request(@unanswered, line, reply))
+  match reply.answer {
+    :accepted => {
+      change = request.change
+        else fail Unclear { line, reason: "the chamber accepted {request}, which can't be read" }
+      @setup.apply(change)
+      none
+    }
+    :refused(code) => Refusal {
+      request,
+      reason: "{protocol.refusal_reason(request.kind, code)} (code {code})",
+    }
+    :aborted => Refusal { request, reason: "the transaction was aborted" }
+    :unreadable => fail Unclear {
+      line,
+      reason: "the reply to {request} isn't one byte, such as <B 0>",
+    }
+  }
+}
+
+spec fn accepts(message: Message, sent: Sent) -> Bool {
+  message.stream == 2
+    and message.function == sent.kind.function + 1
+    and message.transaction == sent.transaction
+    and message.body is some(:values(:binary, [:integer(0)]))
+}
+
+// Returns the position of the request that a reply answers. A refusal or an abort of something that
+// isn't in the conversation changes nothing, so it's the only kind of reply that may have none.
+fn find_request(unanswered: [Sent], line: Int, reply: Reply) -> Int? {
+  first = unanswered.find_where(sent => answers(reply, sent)) else {
+    if reply.answer is :refused(_) | :aborted { return none }
+    fail Unclear { line, reason: "this reply's request isn't in the conversation" }
+  }
+
+  if unanswered[first + 1..].first_where(sent => answers(reply, sent)) is some(other) {
+    fail Unclear {
+      line,
+      reason: "this could answer {unanswered[first]} or {other}, so give each its own #number",
+    }
+  }
+
+  first
+}
+
+fn answers(reply: Reply, sent: Sent) -> Bool {
+  reply.transaction == sent.transaction and (reply.kind is none or reply.kind == sent.kind)
+}
