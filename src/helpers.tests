@@ -3,6 +3,8 @@ import ./protocol
 import ./setup { Change, Setup }
 import ./sml { Message }
 
+pub const example_request: Str = embed "../examples/request.json"
+
 pub fn message(text: Str) -> Message {
   var reader = sml.Reader.new(text)
   reader.next() else panic("the test gives a message")

@@ -48,6 +48,8 @@ pub fn Format.holds(self, number: i128) -> Bool {
   }
 }
 
+pub fn Format.is_integer(self) -> Bool { @holds(0) }
+
 // Reads one unquoted word as a value of this type. In a string, that's a character's code.
 pub fn Format.parse(self, word: Str) -> Value? {
   match self {

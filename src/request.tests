@@ -1,0 +1,39 @@
+import ./helpers { example_request }
+
+test "names are resolved to ids, in the order given" {
+  request = parse(example_request)
+  expect request.measurements().map(variable => variable.name).join(" ")
+    == "temperature pressure thickness"
+  expect request.reports[ReportId(10)] == [VariableId(1001), VariableId(1002)]
+  expect request.links[EventId(500)] == [ReportId(10), ReportId(11)]
+  expect request.id_formats.event == :uint4
+}
+
+// Why the example is refused after one replacement.
+fn refusal(before: Str, after: Str) -> Text {
+  _ = parse(example_request.replace(before, after)) catch error { return error.reason }
+  "not refused"
+}
+
+test refusal {
+  `"id": 11`, `"id": 10`        => "report 10 is listed twice"
+  "[500]", "[]"                 => "report 10 has no events"
+  `["run", "layer"]`, "[]"      => "report 10 has no variables"
+  `["run", `, `["run", "run", ` => "report 10 has a variable twice"
+  `"run"`, `"lot"`              => `no variable is named "run"`
+  `"thickness"]`, `"depth"]`    => `no variable is named "depth"`
+  `, "thickness"]`, "]"         => "thickness isn't in any report"
+  "pressure", "thickness"       => `two variables are named "thickness"`
+  "pressure", " "               => "variable 2002 has no name"
+  "2002", "2001"                => "two variables have the id 2001"
+  "F4", "L"                     => `temperature has the unknown type "L"`
+  "U2", "F4"                    => "layer has to be an integer"
+  `"A"`, `"F8"`                 => "run has to be text or an integer"
+  "[500] },", "[501] },"        => "no report of event 500 says which run it's about"
+}
+
+expect refusal(`"reports"`, `"id_types": {"event": "A"}, "reports"`)
+  == `an id's type has to be an integer, and "A" isn't`
+
+expect refusal("unit", "units").contains("units")
+expect refusal("2001", "-1").contains("variables[2].id")
