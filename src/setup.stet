@@ -13,6 +13,15 @@ pub type Change =
   | link(List<Link>)  // No reports unlinks an event.
   | enable(Bool, List<EventId>)  // No events stands for every event.
 
+// The number of reports or events that it names.
+pub fn Change.size(self) -> Size {
+  match self {
+    :define(definitions) => definitions.size
+    :link(links) => links.size
+    :enable(_, events) => events.size
+  }
+}
+
 pub type Setup {
   pub readonly reports: Map<ReportId, List<VariableId>> = Map(),
   pub readonly links: Map<EventId, List<ReportId>> = Map(),
@@ -27,6 +36,11 @@ pub fn Setup.is_enabled(self, event: EventId) -> Bool {
 }
 
 pub fn Setup.linked_to(self, event: EventId) -> List<ReportId> { @links.get(event) else [] }
+
+// An accepted link shows that a report exists, even if its definition came before the conversation.
+pub fn Setup.has_report(self, report: ReportId) -> Bool {
+  @reports.has(report) or @links.any((_, reports) => reports.has(report))
+}
 
 // Makes a change that the chamber accepted. Whether it should have is for the chamber to say.
 pub fn Setup.apply(edit self, change: Change) {

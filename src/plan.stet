@@ -1,0 +1,106 @@
+// Compares a request with the chamber's setup, and works out the changes that it needs.
+import ./request { Request }
+import ./setup { Change, Definition, EventId, Link, ReportId, Setup }
+
+// The steps, in the order in which they're sent.
+pub data Plan {
+  disable: List<EventId>,
+  unlink: List<EventId>,
+  delete: List<ReportId>,
+  define: List<Definition>,
+  link: List<Link>,
+  enable: List<EventId>,
+}
+
+pub fn make(wanted: Request, current: Setup) -> Plan {
+  // Only a requested report that differs from the request is deleted or defined.
+  claim every report in result.delete { differs(wanted, current, report) }
+  claim every definition in result.define { differs(wanted, current, definition.report) }
+
+  // Each one that differs is defined as requested, and deleted if it was there already.
+  claim every report, variables in wanted.reports {
+    if differs(wanted, current, report) {
+      (result.delete.has(report) or not current.reports.has(report))
+        and any definition in result.define {
+          definition.report == report and definition.variables == variables
+        }
+    }
+  }
+
+  // Every event that such a report is linked to is unlinked, whoever linked it.
+  claim every event, reports in current.links {
+    every report in reports {
+      if differs(wanted, current, report) { result.unlink.has(event) }
+    }
+  }
+
+  // An event that's unlinked while it's enabled is disabled, and none is left disabled.
+  claim every event in result.unlink {
+    if current.is_enabled(event) { result.disable.has(event) }
+  }
+
+  claim every event in result.disable { result.enable.has(event) }
+
+  // Nobody loses a subscription: an unlinked event gets back every report that it had.
+  claim every event in result.unlink {
+    any link in result.link {
+      link.event == event and every report in current.linked_to(event) { link.reports.has(report) }
+    }
+  }
+
+  outdated = wanted.reports.keys()
+    .filter(report => current.reports.get(report) != wanted.reports.get(report))
+  delete = outdated.filter(report => current.has_report(report))
+  define = outdated.map(report => Definition { report, variables: wanted.reports[report] })
+
+  // A chamber only takes an event's links all together, so adding one means unlinking the rest.
+  unlink = current.links.keys().filter(event => {
+    current.links[event].any(report => delete.has(report))
+      or not missing_links(wanted, current, event).is_empty()
+  })
+
+  relink = unlink + wanted.links.keys().filter(event => not current.links.has(event))
+  link = relink.map(event => Link {
+    event,
+    reports: current.linked_to(event) + missing_links(wanted, current, event),
+  })
+
+  disable = relink.filter(event => current.is_enabled(event))
+  enable = disable + wanted.links.keys().filter(event => not current.is_enabled(event))
+  Plan { disable, unlink, delete, define, link, enable }
+}
+
+spec fn differs(wanted: Request, current: Setup, report: ReportId) -> Bool {
+  wanted.reports.has(report)
+    and not (current.reports.has(report) and current.reports[report] == wanted.reports[report])
+}
+
+fn missing_links(wanted: Request, current: Setup, event: EventId) -> List<ReportId> {
+  reports = wanted.links.get(event) else return []
+  linked = current.linked_to(event)
+  reports.filter(report => not linked.has(report))
+}
+
+pub data Step { title: Text, change: Change }
+
+// A step with nothing to do is left out, since a chamber takes an empty list to mean "all of them".
+pub fn Plan.steps(self) -> List<Step> {
+  // No step deletes every report, or switches every event.
+  claim every step in result { step.change is not :define([]) | :enable(_, []) }
+
+  steps = [
+    Step { title: "Disable events", change: :enable(false, @disable) },
+    Step {
+      title: "Unlink events",
+      change: :link(@unlink.map(event => Link { event, reports: [] })),
+    },
+    Step {
+      title: "Delete reports",
+      change: :define(@delete.map(report => Definition { report, variables: [] })),
+    },
+    Step { title: "Define reports", change: :define(@define) },
+    Step { title: "Link events", change: :link(@link) },
+    Step { title: "Enable events", change: :enable(true, @enable) },
+  ]
+  steps.filter(step => step.change.size() > 0)
+}
