@@ -15,7 +15,11 @@ pub data Refusal { request: Sent, reason: Text }
 // The failure for a reply after which the chamber's definitions could only be guessed.
 pub data Unclear { line: Int, reason: Text }
 
-pub type Conversation { pub readonly setup: Setup, pub readonly unanswered: List<Sent> }
+pub type Conversation {
+  pub readonly setup: Setup,
+  pub readonly unanswered: List<Sent>,
+  latest_transaction: u32 = 0,
+}
 
 pub fn Conversation.new() -> Conversation { Conversation { setup: Setup.new(), unanswered: [] } }
 
@@ -27,6 +31,7 @@ pub fn Conversation.hear(edit self, line: Int, message: Message) -> Refusal? {
   if protocol.request_kind(message) is some(kind) {
     change = protocol.read_change(kind, message.body)
     @unanswered.push(Sent { line, kind, transaction: message.transaction, change })
+    if message.transaction is some(number) { @latest_transaction = number }
     return none
   }
 
@@ -78,4 +83,15 @@ fn find_request(unanswered: [Sent], line: Int, reply: Reply) -> Int? {
 
 fn answers(reply: Reply, sent: Sent) -> Bool {
   reply.transaction == sent.transaction and (reply.kind is none or reply.kind == sent.kind)
+}
+
+// Numbers for new requests, which follow the latest one and avoid any that still awaits its reply.
+pub fn Conversation.next_transactions(self, count: Size) -> List<u32> {
+  var numbers = List<u32>(), number = @latest_transaction
+  while numbers.size < count {
+    number = number +% 1  // Transaction numbers wrap around.
+    if not @unanswered.any(sent => sent.transaction == number) { numbers.push(number) }
+  }
+
+  numbers
 }

@@ -52,3 +52,8 @@ test "a request that can't be read only matters if it's accepted" {
   expect heard(["S2F33 W <L>.", "S2F34 <B 2>."]).setup == Setup.new()
   expect heard(["S2F33 W <L>.", "S2F34 <B 0>."]) fails Unclear { line: 2, .. }
 }
+
+test "new requests never share a number with an unanswered one" {
+  after = heard([define("1: 7", "#1"), link("50: 1", "#4294967295")])
+  expect after.next_transactions(3) == [0, 2, 3]
+}

@@ -1,5 +1,5 @@
 // The layouts of the SECS-II messages that set up and carry event reports.
-import ./items { Item }
+import ./items { Format, Item }
 import ./setup { Change, Definition, EventId, Link, ReportId, VariableId }
 import ./sml { Message }
 
@@ -54,6 +54,48 @@ fn read_each<T>(entries: [Item], read_entry: fn(Item) -> T?) -> List<T>? {
   var all = List<T>()
   for entry in entries { all.push(try read_entry(entry)) }
   all
+}
+
+// The integer type in which the chamber expects each kind of id.
+pub data IdFormats { message: Format, event: Format, report: Format, variable: Format }
+
+pub data IdTooLarge { id: u64, format: Format }
+
+pub fn write_change(change: Change, formats: IdFormats, transaction: u32) -> Message {
+  data_id = id_item(formats.message, 0)  // Only a multi-block inquiry gives this a meaning.
+  (kind, first, entries): (Kind, Item, List<Item>) = match change {
+    :define(definitions) =>
+      (:define, data_id, definitions.map(entry => definition_item(entry, formats)))
+    :link(links) => (:link, data_id, links.map(entry => link_item(entry, formats)))
+    :enable(is_enabled, events) => (
+      :enable,
+      :values(:boolean, [:boolean(is_enabled)]),
+      events.map(event => id_item(formats.event, u64(event))),
+    )
+  }
+
+  Message {
+    stream: 2,
+    function: kind.function,
+    wants_reply: true,
+    transaction,
+    body: :list([first, :list(entries)]),
+  }
+}
+
+fn definition_item(definition: Definition, formats: IdFormats) -> Item {
+  variables = definition.variables.map(variable => id_item(formats.variable, u64(variable)))
+  :list([id_item(formats.report, u64(definition.report)), :list(variables)])
+}
+
+fn link_item(link: Link, formats: IdFormats) -> Item {
+  reports = link.reports.map(report => id_item(formats.report, u64(report)))
+  :list([id_item(formats.event, u64(link.event)), :list(reports)])
+}
+
+fn id_item(format: Format, id: u64) -> Item {
+  if not format.holds(id) { fail IdTooLarge { id, format } }
+  :values(format, [:integer(id)])
 }
 
 pub type Answer = accepted | refused(code: i128) | aborted | unreadable

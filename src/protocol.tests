@@ -20,3 +20,8 @@ test "a request with one bad entry isn't read in part" {
 
 expect request_kind(message("S2F35 .")) == :link
 expect request_kind(message("S3F35 .")) is none
+
+test "a written request reads back as the same change" (change: Change) {
+  formats = IdFormats { message: :int1, event: :uint8, report: :uint8, variable: :uint8 }
+  expect helpers.change(message(sml.write(write_change(change, formats, 1)))) == change
+}

@@ -1,12 +1,10 @@
 // The measurements that the user wants, and the reports and events that should carry them.
 import json { Json }
 import ./items { Format }
+import ./protocol { IdFormats }
 import ./setup { EventId, ReportId, VariableId }
 
 pub data Variable { name: Text, id: VariableId, format: Format, unit: Text? = none }
-
-// The integer type in which the chamber expects each kind of id.
-pub data IdFormats { message: Format, event: Format, report: Format, variable: Format }
 
 // An empty definition would delete its report.
 pub type Variables = List<VariableId> where it.size > 0
