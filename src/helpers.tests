@@ -42,3 +42,9 @@ pub fn setup_after(requests: [Text]) -> Setup {
   for request in requests { current.apply(change(message(request))) }
   current
 }
+
+// An S6F11 with these reports, each given as its id and its values.
+pub fn event(id: Int, reports: [(Int, Text)]) -> Text {
+  written = reports.map(((report, values)) => "<L <U4 {report}> <L {values}>>")
+  "S6F11 W <L <U4 0> <U4 {id}> <L {written.join(" ")}>> .\n"
+}

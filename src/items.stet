@@ -95,6 +95,15 @@ fn float_value(word: Str, nearest: F64) -> Value? {
   :float(word)
 }
 
+// Says what an item is, for a message about why it was rejected.
+pub fn Item.describe(self) -> Text {
+  match self {
+    :list(children) => "a list of {children.size}"
+    :values(format, values) => values.size.with_noun("{format.tag} value", "{format.tag} values")
+    :malformed(description) => description
+  }
+}
+
 pub Value is Shown {
   fn text(self) -> Text {
     match self {

@@ -128,3 +128,37 @@ pub table refusal_reason(kind: Kind, code: i128) -> Str {
   :enable          | 1 => "an event doesn't exist"
   _                | _ => "no standard meaning"
 }
+
+// An event report is unwrapped a level at a time, so that damage to one report spares the others.
+pub data Event { id: EventId, contents: Item }
+pub data Report { id: ReportId, values: List<Item> }
+
+// The failure for a part of an event report that can't be used.
+pub data Rejected { reason: Text }
+
+pub fn is_event(message: Message) -> Bool { message.stream == 6 and message.function == 11 }
+
+pub fn read_event(message: Message) -> Event {
+  body = message.body else fail Rejected { reason: "it has no body" }
+  if body is :list([_, event, contents]) and read_id(event) is some(id) {
+    return Event { id: EventId(id), contents }
+  }
+
+  fail unexpected(body, "a data id, an event id and reports")
+}
+
+pub fn Event.reports(self) -> List<Item> {
+  :list(reports) = @contents else fail unexpected(@contents, "a list of reports")
+  reports
+}
+
+pub fn read_report(item: Item) -> Report {
+  :list([report, contents]) = item else fail unexpected(item, "a report's id and values")
+  id = read_id(report) else fail unexpected(report, "a report's id")
+  :list(values) = contents else fail unexpected(contents, "a list of report {id}'s values")
+  Report { id: ReportId(id), values }
+}
+
+pub fn unexpected(item: Item, expected: Str) -> Rejected {
+  Rejected { reason: "expected {expected}, but got {item.describe()}" }
+}
