@@ -1,9 +1,13 @@
 // What each command makes of its inputs. Reading and printing are left to main.
 import ./conversation { Conversation, Unclear }
+import ./decode
+import ./layers { Layers }
 import ./plan
 import ./protocol
 import ./request { Request }
-import ./sml { SyntaxError }
+import ./setup { Setup }
+import ./sml { Message, SyntaxError }
+import ./tables { Style }
 
 pub table Severity | exit_code: u8 {
   note             | 0
@@ -28,7 +32,7 @@ fn Outcome.has_error(self) -> Bool { @remarks.any(remark => remark.severity == :
 // Writes the messages that would make the chamber send what's wanted.
 pub fn write_plan(wanted: Request, log: Str) -> Outcome {
   var outcome = Outcome {}
-  history = replay(log, edit outcome)
+  history = replay(log, edit outcome, (_, _) => [])
   if outcome.has_error() { return outcome }
 
   steps = plan.make(wanted, history.setup).steps()
@@ -58,12 +62,66 @@ pub fn write_plan(wanted: Request, log: Str) -> Outcome {
   outcome
 }
 
+// Writes a table of layers for each run. After an error, it has the layers from before that.
+pub fn write_layers(wanted: Request, log: Str, style: Style) -> Outcome {
+  var outcome = Outcome {}, gathered = Layers.new()
+  _ = replay(
+    log,
+    edit outcome,
+    (message, current) => gather(edit gathered, wanted, current, message),
+  )
+
+  runs = gathered.runs()
+  columns = wanted.measurements()
+  for run in runs {
+    for row in run.rows {
+      missing = columns.filter(column => not row.cells.has(column.id)).map(column => column.name)
+      if missing.is_empty() { continue }
+      outcome.remark(:warning, "run {run.name}, layer {row.layer} has no {missing.join(" or ")}")
+    }
+  }
+
+  if runs.is_empty() {
+    outcome.remark(:note, "the requested events reported no layers")
+  }
+
+  outcome.output = tables.write(runs, columns, style)
+  outcome
+}
+
+// Adds an event's measurements if it's a requested one, and returns the warnings about it.
+fn gather(edit gathered: Layers, wanted: Request, current: Setup, message: Message) -> List<Text> {
+  var warnings = List<Text>()
+  sample = {
+    event = protocol.read_event(message)
+    if not wanted.links.has(event.id) { return [] }
+    decode.sample(wanted, current, event, warning => warnings.push(warning))
+  } catch rejected {
+    return warnings + ["the event was left out: {rejected.reason}"]
+  }
+
+  if gathered.add(sample) == :conflicts {
+    warnings.push("run {sample.run}, layer {sample.layer} has new values, so it gets another row")
+  }
+
+  warnings
+}
+
 // Follows a log to its end, or to the first error, after which nothing in it can be trusted.
-fn replay(log: Str, edit outcome: Outcome) -> Conversation {
+// `on_event` gets each event report with the setup that was in force, and returns its warnings.
+fn replay(
+  log: Str,
+  edit outcome: Outcome,
+  on_event: fn(Message, Setup) -> List<Text>,
+) -> Conversation {
   var reader = sml.Reader.new(log), history = Conversation.new()
   {
     while reader.next() is some(message) {
-      if history.hear(reader.line, message) is some(refusal) {
+      if protocol.is_event(message) {
+        for warning in on_event(message, history.setup) {
+          outcome.remark(:warning, "line {reader.line}: {warning}")
+        }
+      } else if history.hear(reader.line, message) is some(refusal) {
         outcome.remark(:note, "{refusal.request} was refused: {refusal.reason}")
       }
     }

@@ -8,6 +8,12 @@ import ./request { Request }
 // Subscribes to a coating chamber's measurements, and decodes its event reports.
 type Command =
   | plan(request: cli.File, conversation: cli.FileOrDash?)  // write the messages to send
+  // print each run's layers
+  | decode(request: cli.File, conversation: cli.FileOrDash, DecodeOptions)
+
+data DecodeOptions {
+  csv: Bool,  // print one CSV table of all the runs
+}
 
 Command is cli.Cli
 
@@ -26,6 +32,11 @@ fn read_log(file: cli.FileOrDash) -> Text {
 fn run(command: Command) -> Outcome {
   match command {
     :plan(wanted, log) => commands.write_plan(read_request(wanted), log.map(read_log) else "")
+    :decode(wanted, log, options) => commands.write_layers(
+      read_request(wanted),
+      read_log(log),
+      if options.csv { :csv } else { :text },
+    )
   }
 }
 

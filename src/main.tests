@@ -1,8 +1,9 @@
 // These tests run the real main on a simulated machine.
 import server/scenarios { CommandResult, run_command, start_command, write_file }
-import ./helpers { define, example_request }
+import ./helpers { define, event, example_request, link }
 
 const before: Str = embed "../examples/before.sml"
+const example_log: Str = embed "../examples/conversation.sml"
 const expected_plan: Str = embed "../examples/plan.sml"
 
 fn with_tool(scene: fn()) {
@@ -67,5 +68,121 @@ test "a reader that goes away ends the tool with 141" with scenarios {
     process = start_command("plan request.json")
     process.close_output()
     expect process.wait_for_exit(1m) == 141
+  })
+}
+
+test "decode prints a table for each run, and says what's missing from it" with scenarios {
+  stdout = """
+    Run AR-0412
+    layer  temperature (C)  pressure (Pa)  thickness (nm)
+        1            249.8         0.0021               -
+
+    Run AR-0413
+    layer  temperature (C)  pressure (Pa)  thickness (nm)
+        1            250.1         0.0020            14.2
+        2                -              -               -
+        3            250.9         0.0023           118.6
+
+    """
+  with_tool(() => {
+    decoded = run_command("decode request.json -", input: example_log)
+    expect decoded.exit_code == 1 and decoded.stdout == stdout
+    expect decoded.stderr.lines() == [
+      "note: the S2F33 on line 27 was refused: not enough space (code 1)",
+      "warning: line 41: a report was left out: expected one F4 for pressure in report 11, but got 1 A value",
+      "warning: run AR-0412, layer 1 has no thickness",
+      "warning: run AR-0413, layer 2 has no temperature or pressure or thickness",
+    ]
+  })
+}
+
+const csv_heading = "run,layer,temperature (C),pressure (Pa),thickness (nm)\n"
+
+fn decode_csv(log: Str) -> CommandResult { run_command("decode request.json - --csv", input: log) }
+
+fn subscription() -> Text {
+  define("10: 1001 1002, 11: 2001 2002 2003") + "S2F34 <B 0>. {link("500: 10 11")} S2F36 <B 0>.\n"
+}
+
+fn layer_event(run: Str, layer: Int, values: Str = "<F4 1> <F4 2> <F4 3>") -> Text {
+  event(500, [(10, "<A '{run}'> <U2 {layer}>"), (11, values)])
+}
+
+test "repeats and other traffic are harmless, and a run's name can't be a formula" with scenarios {
+  log = subscription() + layer_event("=A1", 1).repeat(2) + event(600, [(99, "<J>")]) + "S1F1 W."
+  with_tool(() => {
+    expect decode_csv(log)
+      == CommandResult { stdout: csv_heading + `"'=A1","1","1","2","3"` + "\n" }
+  })
+}
+
+test "a layer that's reported with other values keeps both" with scenarios {
+  log = subscription() + layer_event("R", 1) + layer_event("R", 1, "<F4 1> <F4 2> <F4 4>")
+  with_tool(() => {
+    expect decode_csv(log) == CommandResult {
+      exit_code: 1,
+      stdout: csv_heading + "R,1,1,2,3\nR,1,1,2,4\n",
+      stderr: "warning: line 5: run R, layer 1 has new values, so it gets another row\n",
+    }
+  })
+}
+
+test "nothing is decoded once the definitions are in doubt" with scenarios {
+  log = subscription() + layer_event("R", 1) + "S2F34 <B 0>." + layer_event("R", 2)
+  with_tool(() => {
+    expect decode_csv(log) == CommandResult {
+      exit_code: 2,
+      stdout: csv_heading + "R,1,1,2,3\n",
+      stderr: "error: stopped at line 5: this reply's request isn't in the conversation\n",
+    }
+  })
+}
+
+table Layout | ids: Str {
+  requested  | "2001 2002 2003"
+  rotated    | "2003 2001 2002"
+  short      | "2002 2001"
+  foreign    | "9 2003 2001"
+}
+
+table Response | sml: Str {
+  accepts      | "S2F34 # <B 0>."
+  refuses      | "S2F34 # <B 3>."
+  aborts       | "S2F0 # ."
+  is_silent    | ""
+}
+
+type Happening = redefine(Layout, Response) | layer(is_short: Bool, is_mistyped: Bool)
+
+test "decode matches a model that only remembers the last accepted layout" (
+  happenings: List<Happening>,
+) with scenarios {
+  var log = subscription(), expected: Text = csv_heading
+  var accepted = Layout.requested, is_clean = true
+  for step, happening in happenings {
+    match happening {
+      :redefine(layout, response) => {
+        log += define("11: {layout.ids}", "#{step}") + response.sml.replace("#", "#{step}")
+        if response == :accepts { accepted = layout }
+        if response == :is_silent { is_clean = false }
+      }
+      :layer(is_short, is_mistyped) => {
+        values = "<F4 {step}.0> <{if is_mistyped { "F8" } else { "F4" }} {step}.1>"
+        log += layer_event("R", step, if is_short { values } else { "{values} <F4 {step}.2>" })
+        fits = not is_mistyped and is_short == (accepted == :short)
+        cells = ["2001", "2002", "2003"].map(id => {
+          if fits and accepted.ids.words().list().find(id) is some(at) { "{step}.{at}" } else { "" }
+        })
+
+        expected += "R,{step},{cells.join(",")}\n"
+        if cells.has("") { is_clean = false }
+      }
+    }
+  }
+
+  with_tool(() => {
+    decoded = decode_csv(log)
+    expect decoded.stdout == expected
+    expect decoded.exit_code == if is_clean { 0 } else { 1 }
   })
 }

@@ -23,6 +23,10 @@ examples=$(dirname "$0")/../examples
 expect_exit 0 "$PROGRAM" plan "$examples/request.json" "$examples/before.sml"
 diff "$examples/plan.sml" out
 
+expect_exit 1 "$PROGRAM" decode --csv "$examples/request.json" - < "$examples/conversation.sml"
+expect_text out 'AR-0413,3,250.9,0.0023,118.6'
+expect_text err 'expected one F4 for pressure'
+
 expect_exit 2 "$PROGRAM" plan missing
 expect_text err 'no such file or folder'
 

@@ -1,0 +1,41 @@
+// Lays out the runs' layers, for a terminal or as CSV.
+import csv
+import printf
+import unicode
+import ./layers { Row, Run }
+import ./request { Variable }
+
+pub type Style = text | csv
+
+pub fn write(runs: [Run], columns: [Variable], style: Style) -> Text {
+  match style {
+    :text => runs.map(run => text_table(run, columns)).join("\n")
+    :csv => csv_table(runs, columns)
+  }
+}
+
+fn text_table(run: Run, columns: [Variable]) -> Text {
+  rows = [headings(columns)] + run.rows.map(row => cells(row, columns, "-"))
+  alignments = List.filled(columns.size + 1, unicode.Align.right)
+  "Run {printf.replace_control_chars(run.name)}\n{unicode.format_table(rows, alignments)}"
+}
+
+fn csv_table(runs: [Run], columns: [Variable]) -> Text {
+  var sheet = csv.Writer.for_people(',', line_ending: :lf)
+  sheet.write_row(["run"] + headings(columns))
+  for run in runs {
+    for row in run.rows { sheet.write_row([run.name] + cells(row, columns, "")) }
+  }
+
+  sheet.take_text()
+}
+
+fn headings(columns: [Variable]) -> List<Text> { ["layer"] + columns.map(heading) }
+
+fn heading(column: Variable) -> Text {
+  if column.unit is some(unit) { "{column.name} ({unit})" } else { column.name }
+}
+
+fn cells(row: Row, columns: [Variable], missing: Str) -> List<Text> {
+  ["{row.layer}"] + columns.map(column => row.cells.get(column.id)?.text() else missing)
+}
