@@ -35,7 +35,8 @@ pub fn write_plan(wanted: Request, log: Str) -> Outcome {
   history = replay(log, edit outcome, (_, _) => [])
   if outcome.has_error() { return outcome }
 
-  steps = plan.make(wanted, history.setup).steps()
+  planned = plan.make(wanted, history.setup)
+  steps = planned.steps()
   transactions = history.next_transactions(steps.size)
   var messages = List<Text>()
   for index, step in steps {
@@ -54,6 +55,7 @@ pub fn write_plan(wanted: Request, log: Str) -> Outcome {
     messages.push("// Step {index + 1} of {steps.size}: {step.title}\n{sml.write(message)}")
   }
 
+  for notice in planned.notices(wanted, history.setup) { outcome.remark(:note, notice) }
   if steps.is_empty() {
     outcome.remark(:note, "the chamber already matches the request")
   }

@@ -35,6 +35,21 @@ test "a plan counts once it's accepted, and not when it's sent" with scenarios {
   })
 }
 
+test "plan says what becomes of other people's events" with scenarios {
+  with_tool(() => {
+    linked = before + link("600: 10 11") + "S2F36 <B 0>."
+    unlinked = linked + link("500:, 600:") + "S2F36 <B 0>."
+    relinked = unlinked + link("600: 10") + "S2F36 <B 0>."
+    expect run_command("plan request.json -", input: linked).stderr.lines() == [
+      "note: event 600 also sends report 11, which will change",
+      "note: event 600 is disabled, and will stay so",
+    ]
+    expect run_command("plan request.json -", input: unlinked).stderr
+      == "note: event 600 was unlinked from reports [10, 11], and will stay so\n"
+    expect run_command("plan request.json -", input: relinked).stderr == ""
+  })
+}
+
 test "ids are written in the request's types, and never cut down to fit" with scenarios {
   with_tool(() => {
     types = `"id_types": {"data": "I1", "event": "U2", "report": "U1", "variable": "I8"}, "reports"`

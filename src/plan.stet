@@ -104,3 +104,26 @@ pub fn Plan.steps(self) -> List<Step> {
   ]
   steps.filter(step => step.change.size() > 0)
 }
+
+// What the users of events outside the request should be told. An earlier plan that was cut short
+// may have left one unlinked or disabled, but so may someone who meant to, so that isn't undone.
+pub fn Plan.notices(self, wanted: Request, current: Setup) -> List<Text> {
+  var notices = List<Text>()
+  for event in @unlink {
+    if wanted.links.has(event) { continue }
+    for report in current.linked_to(event) {
+      if @delete.has(report) {
+        notices.push("event {event} also sends report {report}, which will change")
+      }
+    }
+
+    if not @enable.has(event) { notices.push("event {event} is disabled, and will stay so") }
+  }
+
+  for event, reports in current.former_links {
+    if wanted.links.has(event) { continue }
+    notices.push("event {event} was unlinked from reports {reports}, and will stay so")
+  }
+
+  notices
+}

@@ -25,6 +25,7 @@ pub fn Change.size(self) -> Size {
 pub type Setup {
   pub readonly reports: Map<ReportId, List<VariableId>> = Map(),
   pub readonly links: Map<EventId, List<ReportId>> = Map(),
+  pub readonly former_links: Map<EventId, List<ReportId>> = Map(),  // Of events left unlinked.
   enabled: Map<EventId, Bool> = Map(),
   are_others_enabled: Bool = false,
 }
@@ -77,8 +78,9 @@ fn Setup.define(edit self, definition: Definition) {
 
 fn Setup.link(edit self, link: Link) {
   if link.reports.is_empty() {
-    @links.swap_remove(link.event)
+    if @links.swap_remove(link.event) is some(reports) { @former_links[link.event] = reports }
   } else {
+    @former_links.swap_remove(link.event)
     for report in link.reports { @links.get_or_insert(link.event, []).push_unique(report) }
 
     // The standard has a newly linked event start out disabled. Not every chamber follows that, but
