@@ -79,3 +79,13 @@ test decoded {
 
 expect decoded(helpers.event(500, [(11, "<F4 1> <F4 2>")])) == "its run isn't known"
 expect decoded(helpers.event(500, [(10, `<A " "> <U2 1>`)])) == "its run isn't known"
+
+test "a report with the wrong shape spares the others" {
+  broken =
+    each("<U4 11>", "<L <A> <L>>", "<L <U4 11> <F4 1 2>>", "<L <U4 11> <L [3] <F4 1> <F4 2>>>")
+  said = decoded("S6F11 <L <U4 0> <U4 500> <L {broken} <L <U4 10> <L <A 'R'> <U2 1>>>>> .")
+  expect said.starts_with("a report was left out: expected a") and said.ends_with("; R/1")
+}
+
+expect with_identity([(10, `<A "R"> <U2 2>`)])
+  == "layer was left out: it's given as both 1 and 2; its layer isn't known"

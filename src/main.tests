@@ -142,6 +142,17 @@ test "a layer that's reported with other values keeps both" with scenarios {
   })
 }
 
+test "an event with no run isn't put in the one before it" with scenarios {
+  log = subscription() + layer_event("R", 1) + event(500, [(11, "<F4 7> <F4 8> <F4 9>")])
+  with_tool(() => {
+    expect decode_csv(log) == CommandResult {
+      exit_code: 1,
+      stdout: csv_heading + "R,1,1,2,3\n",
+      stderr: "warning: line 5: the event was left out: its run isn't known\n",
+    }
+  })
+}
+
 test "nothing is decoded once the definitions are in doubt" with scenarios {
   log = subscription() + layer_event("R", 1) + "S2F34 <B 0>." + layer_event("R", 2)
   with_tool(() => {
