@@ -21,3 +21,35 @@
    event that it had before is still there.
 5. A value with the wrong count or type never gets into a column.
 6. No measurement is overwritten by a later one, or left out without my being told.
+
+## Other rules
+Planning:
+- A report matches only if it has the same variables in the same order. The order of an event's
+  reports doesn't matter.
+- Reports outside the request are never deleted, and stay linked, even to a requested event.
+- An event is unlinked as a whole, so a matching report on it is unlinked and linked again.
+- An event outside the request that sends a replaced report gets the new definition, with a note.
+- If a plan is cut short, the next doesn't restore an event outside the request that was left
+  unlinked or disabled, since someone may have meant that. A note names each one that's unlinked,
+  and each disabled one that the plan relinks.
+- Linking an event is taken to disable it, as the standard says.
+
+Replies:
+- A request with no reply changes nothing, and gets a warning. If you know that the chamber never
+  took it, an `S2F0` with its number closes it.
+- Reading stops at broken syntax, or where the definitions could only be guessed: at a reply that
+  can't be read or could answer two requests, or the acceptance of a missing or unreadable request.
+
+Decoding:
+- Only the request's events are decoded, whether or not they were seen to be enabled.
+- Types have to match exactly, so an F8 or a U2 isn't taken for an F4. NaN, an infinity, a number
+  outside its type's range and text that isn't ASCII are wrong values too.
+- One wrong value leaves out its whole report. The event's other reports are kept, if they give the
+  run and the layer. A blank run counts as none.
+- A variable that one event gives two different values is left out.
+- Events about the same run and layer fill in one row. If they disagree, the later one starts
+  another row, with a warning.
+- Floats are printed and compared as they were logged, so 1.0 and 1.00 disagree.
+- Runs are in the order of their first event, and layers in numerical order. A layer that no usable
+  event names has no row.
+- In CSV, a missing value is an empty cell, and text that a spreadsheet would run gets a `'` first.
