@@ -53,6 +53,15 @@ fn label(wanted: Request, current: Setup, event: EventId, report: Report) -> Lis
     }
   }
 
+  // Every requested value in it is kept.
+  claim if succeeds and current.reports.get(report.id) is some(ids) {
+    every id in ids {
+      if wanted.variables.has(id) {
+        any reading in result { reading.variable == id }
+      }
+    }
+  }
+
   definition = current.reports.get(report.id)
     else fail Rejected { reason: "report {report.id} has no accepted definition" }
   if not current.linked_to(event).has(report.id) {

@@ -33,10 +33,16 @@ pub type Setup {
 pub fn Setup.new() -> Setup { Setup {} }
 
 pub fn Setup.is_enabled(self, event: EventId) -> Bool {
+  claim result == if @enabled.has(event) { @enabled[event] } else { @are_others_enabled }
+
   @enabled.get(event) else @are_others_enabled
 }
 
-pub fn Setup.linked_to(self, event: EventId) -> List<ReportId> { @links.get(event) else [] }
+pub fn Setup.linked_to(self, event: EventId) -> List<ReportId> {
+  claim if @links.has(event) { result == @links[event] } else { result.is_empty() }
+
+  @links.get(event) else []
+}
 
 // An accepted link shows that a report exists, even if its definition came before the conversation.
 pub fn Setup.has_report(self, report: ReportId) -> Bool {
