@@ -1,6 +1,7 @@
 // These tests run the real main on a simulated machine.
 import server/scenarios { CommandResult, run_command, start_command, write_file }
-import ./helpers { define, event, example_request, link }
+import ./helpers { define, enable, event, example_request, link }
+import ./sml
 
 const before: Str = embed "../examples/before.sml"
 const example_log: Str = embed "../examples/conversation.sml"
@@ -48,6 +49,98 @@ test "plan says what becomes of other people's events" with scenarios {
       == "note: event 600 was unlinked from reports [10, 11], and will stay so\n"
     expect run_command("plan request.json -", input: relinked).stderr == ""
   })
+}
+
+fn answered(sent: Str, code: Int) -> Text {
+  "{sent.trim()} S2F{helpers.message(sent).function + 1} <B {code}> .\n"
+}
+
+// A conversation in which the chamber accepts all of these, with a line for each.
+fn accepted(requests: [Text]) -> Text { requests.map(sent => answered(sent, 0)).join("") }
+
+fn expect_plan(log: Str, steps: [Text], notes: [Text]) {
+  planned = run_command("plan request.json -", input: log)
+  var reader = sml.Reader.new(planned.stdout), sent = List<Text>()
+  while reader.next() is some(message) { sent.push("{helpers.change(message)}") }
+  expect sent == steps.map(step => "{helpers.change(helpers.message(step))}")
+  expect planned.stderr == notes.map(note => "note: {note}\n").join("")
+  expect planned.exit_code == 0
+}
+
+const new_report = "11: 2001 2002 2003"
+
+// Event 500 also sent someone else's report 77, and a plan has got as far as deleting report 11.
+fn cut_short() -> Text {
+  accepted([
+    define("10: 1001 1002, 11: 2001 2002, 77: 3001"),
+    link("500: 10 77 11"),
+    enable(true, "500"),
+    enable(false, "500"),
+    link("500:"),
+    define("11:"),
+  ])
+}
+
+const define_refused = "the S2F33 on line 7 was refused: not enough space (code 1)"
+
+test "an event gets back its reports after a refused definition" with scenarios {
+  with_tool(
+    () => expect_plan(
+      cut_short() + answered(define(new_report), 1),
+      [define(new_report), link("500: 10 77 11"), enable(true, "500")],
+      [define_refused, "event 500 gets back report 77"],
+    )
+  )
+}
+
+test "an event gets back its reports after a refused or unanswered link" with scenarios {
+  log = cut_short() + accepted([define(new_report)])
+  relink = link(each("500: 10 77 11", "500: 10 11"))
+  with_tool(() => {
+    expect_plan(
+      log + answered(relink, 1),
+      [link("500: 10 77 11"), enable(true, "500")],
+      [
+        "the S2F35 on line 8 was refused: not enough space (code 1)",
+        "event 500 gets back report 77",
+      ],
+    )
+
+    unanswered = run_command("plan request.json -", input: log + relink)
+    expect unanswered.exit_code == 1 and unanswered.stdout.contains("<U4 10> <U4 77> <U4 11>")
+  })
+}
+
+test "a deleted report doesn't come back once the request has another id" with scenarios {
+  with_tool(() => {
+    write_file("request.json", example_request.replace(`"id": 11`, `"id": 12`))
+    expect_plan(
+      cut_short() + answered(define(new_report), 4),
+      [define("12: 2001 2002 2003"), link("500: 10 77 12"), enable(true, "500")],
+      [
+        "the S2F33 on line 7 was refused: a variable doesn't exist (code 4)",
+        "event 500 gets back report 77",
+      ],
+    )
+  })
+}
+
+test "a deleted report doesn't come back when its id is defined again" with scenarios {
+  deletion = define(each("77:", ""))
+  with_tool(
+    () => expect_plan(
+      cut_short()
+        + answered(define(new_report), 1)
+        + accepted([deletion, define("10: 1001 1002, 77: 3002")]),
+      [define(new_report), link("500: 10 11"), enable(true, "500")],
+      [define_refused],
+    )
+  )
+}
+
+test "an accepted link stands, and nothing older comes back" with scenarios {
+  log = cut_short() + accepted([define(new_report), link("500: 10 11")])
+  with_tool(() => expect_plan(log, [enable(true, "500")], []))
 }
 
 test "ids are written in the request's types, and never cut down to fit" with scenarios {
