@@ -140,3 +140,105 @@ test "a strict chamber takes any plan, or a new one after it was cut short" (
     expect make(wanted, current).steps().is_empty()
   }
 }
+
+// Report 11 is requested for event 500 but not for 501. Report 12 and event 502 aren't requested.
+fn uneven_request() -> Request {
+  request.parse(
+    example_request.replace(`"layer"], "events": [500]`, `"layer"], "events": [500, 501]`)
+  )
+}
+
+// Plans, and has the chamber accept at most this many of the steps.
+fn send_plan(wanted: Request, accepted: Size, edit chamber: StrictChamber, edit current: Setup) {
+  steps = make(wanted, current).steps().first_items(accepted).map(step => step.change)
+  send(steps, edit chamber, edit current)
+}
+
+fn StrictChamber.sent_by(self, event: EventId) -> List<ReportId> {
+  @links.filter(entry => entry.0 == event).map(entry => entry.1)
+}
+
+type StepCount = Int where 0 <= it <= 6
+type Cuts = List<StepCount> where it.size <= 4
+
+test "however often a plan is cut short, requested events end up as if it hadn't been" (
+  contents: [Contents; 3],
+  events: [EventState; 3],
+  later_cuts: Cuts,
+) {
+  wanted = uneven_request()
+  for first_cut in 0..6 {
+    var chamber = StrictChamber {}, current = Setup.new()
+    send(history(contents, events), edit chamber, edit current)
+
+    var uninterrupted = copy chamber, its_setup = copy current
+    send_plan(wanted, 6, edit uninterrupted, edit its_setup)
+
+    send_plan(wanted, first_cut, edit chamber, edit current)
+    for cut in later_cuts { send_plan(wanted, cut, edit chamber, edit current) }
+    send_plan(wanted, 6, edit chamber, edit current)
+    for event, _ in wanted.links {
+      expect chamber.sent_by(event) == uninterrupted.sent_by(event)
+    }
+  }
+}
+
+// What anyone may have done to event 501 and the reports. A model reads these without a Setup.
+type Happening = link(ReportNumber) | unlink | delete(ReportNumber) | delete_all | define_all
+
+fn Happening.requests(self) -> List<Text> {
+  match self {
+    :link(report) => [define("{report}: 9"), link("501: {report}")]
+    :unlink => [link("501:")]
+    :delete(report) => [define("{report}:")]
+    :delete_all => [define("")]
+    :define_all => [define("{both_reports}, 12: 9")]
+  }
+}
+
+fn is_deleted(report: ReportNumber, past: [Happening]) -> Bool {
+  past.has(:delete(report)) or past.has(:delete_all)
+}
+
+fn linked_after(past: [Happening]) -> List<ReportNumber> {
+  var linked = List<ReportNumber>()
+  for at, happening in past {
+    since = past[at..]
+    if happening is :link(report) and not since.has(:unlink) and not is_deleted(report, since) {
+      linked.push_unique(report)
+    }
+  }
+
+  linked
+}
+
+fn coming_back(past: [Happening]) -> List<ReportNumber> {
+  linked_at = past.find_last_where(happening => happening is :link(_)) else return []
+  unlinked_at = linked_at + (past[linked_at..].find(:unlink) else return [])
+  linked_after(past[..unlinked_at])
+    .filter(report => report != 12 or not is_deleted(report, past[unlinked_at..]))
+}
+
+test "an event gets back what a model says, whatever happened before and after an unlink" (
+  earlier: List<Happening>,
+  later: List<Happening>,
+) {
+  wanted = uneven_request()
+  happenings = earlier + [Happening.unlink] + later
+  var current = Setup.new()
+  for at, happening in happenings {
+    for change in changes(happening.requests()) { current.apply(change) }
+    past = happenings[..at + 1]
+    next = make(wanted, current)
+    expect next.notices(wanted, current).filter(notice => notice.contains("gets back"))
+      == coming_back(past)
+        .filter(report => report != 10)
+        .map(report => "event 501 gets back report {report}")
+
+    var after = copy current, expected = linked_after(past) + coming_back(past)
+    for step in next.steps() { after.apply(step.change) }
+    expected.push_unique(10)
+    expect after.linked_to(EventId(501)) == expected.map(report => ReportId(u64(report)))
+    expect after.linked_to(EventId(501)).all(report => after.reports.has(report))
+  }
+}
