@@ -21,12 +21,17 @@
    event that it had before is still there.
 5. A value with the wrong count or type never gets into a column.
 6. No measurement is overwritten by a later one, or left out without my being told.
+7. However often a plan is refused and made again for the same request, each requested event ends up
+   with the reports that one uninterrupted plan would have given it.
+8. A plan never links a report that the chamber won't have by then.
 
 ## Other rules
 Planning:
 - A report matches only if it has the same variables in the same order. The order of an event's
   reports doesn't matter.
 - Reports outside the request are never deleted, and stay linked, even to a requested event.
+- An event that lost its reports because they were deleted, with no unlink, gets none of them back.
+  Unlinking an event that has no reports changes nothing.
 - An event is unlinked as a whole, so a matching report on it is unlinked and linked again.
 - An event outside the request that sends a replaced report gets the new definition, with a note.
 - If a plan is cut short, the next doesn't restore an event outside the request that was left

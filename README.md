@@ -18,6 +18,21 @@ Send the messages one at a time, and add each to the conversation with its reply
 stop, mend the cause and plan again, which goes on from what was accepted. If the chamber says that
 a report is already defined, the conversation lacks its definition: add that, or choose another id.
 
+### After an unlink
+
+The conversation can't show whether an unlink was meant to last. So if a requested event was
+unlinked and hasn't been linked since, the plan gives it back the reports that it had, whoever
+unlinked it. They keep their old order, and the requested ones that it lacks follow.
+- A report that has been deleted since, alone or with all the others, comes back only if the request
+  lists it, for any event. Defining its id again makes no difference.
+- Once a link for the event is accepted, that link stands, and nothing older comes back. A refused
+  or unanswered link counts for nothing.
+- Each report that comes back, and that the request doesn't list for that event, gets a note, such
+  as `note: event 500 gets back report 77`.
+
+**To drop a report for good,** delete it, or link the event without it once it's unlinked, and add
+that to the conversation. If the request lists the report for another event, only the link will do.
+
 ## Decoding
 
     out/coating decode examples/request.json examples/conversation.sml

@@ -138,6 +138,23 @@ test "a deleted report doesn't come back when its id is defined again" with scen
   )
 }
 
+test "the note about an unlinked event outside the request names deleted reports too"
+    with scenarios {
+  log = accepted([
+    define("77: 1, 78: 2"),
+    link("600: 77 78"),
+    link("600:"),
+    define(each("77:", "")),
+  ])
+  with_tool(
+    () => expect_plan(
+      log,
+      [define("10: 1001 1002, {new_report}"), link("500: 10 11"), enable(true, "500")],
+      ["event 600 was unlinked from reports [77, 78], and will stay so"],
+    )
+  )
+}
+
 test "an accepted link stands, and nothing older comes back" with scenarios {
   log = cut_short() + accepted([define(new_report), link("500: 10 11")])
   with_tool(() => expect_plan(log, [enable(true, "500")], []))

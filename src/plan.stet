@@ -56,13 +56,13 @@ pub fn make(wanted: Request, current: Setup) -> Plan {
   // A chamber only takes an event's links all together, so adding one means unlinking the rest.
   unlink = current.links.keys().filter(event => {
     current.links[event].any(report => delete.has(report))
-      or not missing_links(wanted, current, event).is_empty()
+      or not missing_links(wanted, event, current.links[event]).is_empty()
   })
 
   relink = unlink + wanted.links.keys().filter(event => not current.links.has(event))
-  link = relink.map(event => Link {
-    event,
-    reports: current.linked_to(event) + missing_links(wanted, current, event),
+  link = relink.map(event => {
+    kept = current.links.get(event) else restored_reports(wanted, current, event)
+    Link { event, reports: kept + missing_links(wanted, event, kept) }
   })
 
   disable = relink.filter(event => current.is_enabled(event))
@@ -75,10 +75,16 @@ spec fn differs(wanted: Request, current: Setup, report: ReportId) -> Bool {
     and not (current.reports.has(report) and current.reports[report] == wanted.reports[report])
 }
 
-fn missing_links(wanted: Request, current: Setup, event: EventId) -> List<ReportId> {
+fn missing_links(wanted: Request, event: EventId, linked: [ReportId]) -> List<ReportId> {
   reports = wanted.links.get(event) else return []
-  linked = current.linked_to(event)
   reports.filter(report => not linked.has(report))
+}
+
+// The reports that a requested event gets back if it was left unlinked. A deleted report's id may
+// now mean something else or nothing, unless the request says what it is.
+fn restored_reports(wanted: Request, current: Setup, event: EventId) -> List<ReportId> {
+  former = current.former_links.get(event) else return []
+  former.reports.filter(report => wanted.reports.has(report) or not former.deleted.has(report))
 }
 
 pub data Step { title: Text, change: Change }
@@ -105,8 +111,9 @@ pub fn Plan.steps(self) -> List<Step> {
   steps.filter(step => step.change.size() > 0)
 }
 
-// What the users of events outside the request should be told. An earlier plan that was cut short
-// may have left one unlinked or disabled, but so may someone who meant to, so that isn't undone.
+// What the user should be told about links and events outside the request. An earlier plan that was
+// cut short may have left such an event unlinked or disabled, but so may someone who meant to, so
+// that isn't undone.
 pub fn Plan.notices(self, wanted: Request, current: Setup) -> List<Text> {
   var notices = List<Text>()
   for event in @unlink {
@@ -120,9 +127,14 @@ pub fn Plan.notices(self, wanted: Request, current: Setup) -> List<Text> {
     if not @enable.has(event) { notices.push("event {event} is disabled, and will stay so") }
   }
 
-  for event, reports in current.former_links {
-    if wanted.links.has(event) { continue }
-    notices.push("event {event} was unlinked from reports {reports}, and will stay so")
+  for event, former in current.former_links {
+    if wanted.links.get(event) is some(requested) {
+      for report in restored_reports(wanted, current, event) {
+        if not requested.has(report) { notices.push("event {event} gets back report {report}") }
+      }
+    } else {
+      notices.push("event {event} was unlinked from reports {former.reports}, and will stay so")
+    }
   }
 
   notices

@@ -111,6 +111,12 @@ fn send(sent: [Change], edit chamber: StrictChamber, edit current: Setup) {
   }
 }
 
+// Plans, and has the chamber accept at most this many of the steps.
+fn send_plan(wanted: Request, accepted: Size, edit chamber: StrictChamber, edit current: Setup) {
+  steps = make(wanted, current).steps().first_items(accepted).map(step => step.change)
+  send(steps, edit chamber, edit current)
+}
+
 test "a strict chamber takes any plan, or a new one after it was cut short" (
   contents: [Contents; 3],
   events: [EventState; 3],
@@ -119,14 +125,11 @@ test "a strict chamber takes any plan, or a new one after it was cut short" (
   for cut_after in 0..6 {
     var chamber = StrictChamber {}, current = Setup.new()
     send(history(contents, events), edit chamber, edit current)
-    send(
-      make(wanted, current).steps().first_items(cut_after).map(step => step.change),
-      edit chamber,
-      edit current,
-    )
+    original = chamber
+    send_plan(wanted, cut_after, edit chamber, edit current)
 
     before = chamber
-    send(make(wanted, current).steps().map(step => step.change), edit chamber, edit current)
+    send_plan(wanted, 6, edit chamber, edit current)
 
     for report, variables in wanted.reports {
       expect chamber.reports.has(Definition { report, variables })
@@ -134,7 +137,8 @@ test "a strict chamber takes any plan, or a new one after it was cut short" (
 
     requested = [EventId(500), EventId(501)]
     added = requested.flat_map(event => [(event, ReportId(10)), (event, ReportId(11))])
-    expect Set.of(chamber.links) == Set.of(before.links + added)
+    restored = original.links.filter(((event, _)) => requested.has(event))
+    expect Set.of(chamber.links) == Set.of(before.links + restored + added)
     expect Set.of(chamber.enabled) == Set.of(before.enabled + requested)
     expect before.reports.all(had => had.report != ReportId(12) or chamber.reports.has(had))
     expect make(wanted, current).steps().is_empty()
@@ -146,12 +150,6 @@ fn uneven_request() -> Request {
   request.parse(
     example_request.replace(`"layer"], "events": [500]`, `"layer"], "events": [500, 501]`)
   )
-}
-
-// Plans, and has the chamber accept at most this many of the steps.
-fn send_plan(wanted: Request, accepted: Size, edit chamber: StrictChamber, edit current: Setup) {
-  steps = make(wanted, current).steps().first_items(accepted).map(step => step.change)
-  send(steps, edit chamber, edit current)
 }
 
 fn StrictChamber.sent_by(self, event: EventId) -> List<ReportId> {

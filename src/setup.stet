@@ -22,10 +22,13 @@ pub fn Change.size(self) -> Size {
   }
 }
 
+// The reports that an event had when it was unlinked, and which of them have been deleted since.
+pub data FormerLink { reports: List<ReportId>, deleted: Set<ReportId> = Set() }
+
 pub type Setup {
   pub readonly reports: Map<ReportId, List<VariableId>> = Map(),
   pub readonly links: Map<EventId, List<ReportId>> = Map(),
-  pub readonly former_links: Map<EventId, List<ReportId>> = Map(),  // Of events left unlinked.
+  pub readonly former_links: Map<EventId, FormerLink> = Map(),  // Of events left unlinked.
   enabled: Map<EventId, Bool> = Map(),
   are_others_enabled: Bool = false,
 }
@@ -56,6 +59,7 @@ pub fn Setup.apply(edit self, change: Change) {
       if definitions.is_empty() {
         @reports.clear()
         @links.clear()
+        for _, edit former in @former_links { former.deleted = Set.of(former.reports) }
       }
 
       for definition in definitions { @define(definition) }
@@ -77,6 +81,9 @@ fn Setup.define(edit self, definition: Definition) {
     @reports.swap_remove(definition.report)
     for _, edit reports in @links { reports.retain(report => report != definition.report) }
     @links.retain((_, reports) => not reports.is_empty())
+    for _, edit former in @former_links {
+      if former.reports.has(definition.report) { former.deleted.add(definition.report) }
+    }
   } else {
     @reports[definition.report] = definition.variables
   }
@@ -84,7 +91,9 @@ fn Setup.define(edit self, definition: Definition) {
 
 fn Setup.link(edit self, link: Link) {
   if link.reports.is_empty() {
-    if @links.swap_remove(link.event) is some(reports) { @former_links[link.event] = reports }
+    if @links.swap_remove(link.event) is some(reports) {
+      @former_links[link.event] = FormerLink { reports }
+    }
   } else {
     @former_links.swap_remove(link.event)
     for report in link.reports { @links.get_or_insert(link.event, []).push_unique(report) }
