@@ -47,7 +47,8 @@ test "plan says what becomes of other people's events" with scenarios {
     ]
     expect run_command("plan request.json -", input: unlinked).stderr
       == "note: event 600 was unlinked from reports [10, 11], and will stay so\n"
-    expect run_command("plan request.json -", input: relinked).stderr == ""
+    expect run_command("plan request.json -", input: relinked).stderr
+      == "note: event 600 is disabled, and will stay so\n"
   })
 }
 
@@ -158,6 +159,31 @@ test "the note about an unlinked event outside the request names deleted reports
 test "an accepted link stands, and nothing older comes back" with scenarios {
   log = cut_short() + accepted([define(new_report), link("500: 10 11")])
   with_tool(() => expect_plan(log, [enable(true, "500")], []))
+}
+
+test "every plan names an event that a refused enable left disabled" with scenarios {
+  log = accepted([
+    define("10: 1001 1002, 11: 2001 2002"),
+    link("500: 10 11, 600: 11"),
+    enable(true, "500 600"),
+    enable(false, "500 600"),
+    link("500:, 600:"),
+    define("11:"),
+    define(new_report),
+    link("500: 10 11, 600: 11"),
+  ]) + answered(enable(true, "500 600"), 1)
+  notes: List<Text> = [
+    "the S2F37 on line 9 was refused: an event doesn't exist (code 1)",
+    "event 600 is disabled, and will stay so",
+  ]
+  with_tool(() => {
+    expect_plan(log, [enable(true, "500")], notes)
+    expect_plan(
+      log + accepted([enable(true, "500")]),
+      [],
+      notes + ["the chamber already matches the request"],
+    )
+  })
 }
 
 test "ids are written in the request's types, and never cut down to fit" with scenarios {
