@@ -181,6 +181,40 @@ test "however often a plan is cut short, requested events end up as if it hadn't
   }
 }
 
+test "no plan is silent about an event that an earlier one left disabled or unlinked" (
+  contents: [Contents; 3],
+  events: [EventState; 3],
+  later_cuts: Cuts,
+) {
+  (wanted, other) = (uneven_request(), EventId(502))
+  for first_cut in 0..=6 {
+    var chamber = StrictChamber {}, current = Setup.new()
+    send(history(contents, events), edit chamber, edit current)
+    original = chamber
+
+    cuts: Cuts = [first_cut]
+    for cut in cuts + later_cuts + [6] {
+      send_plan(wanted, cut, edit chamber, edit current)
+      notices = make(wanted, current).notices(wanted, current)
+      (is_enabled, reports) = (chamber.enabled.has(other), chamber.sent_by(other))
+      if is_enabled != original.enabled.has(other) or reports != original.sent_by(other) {
+        expect notices.any(
+          notice => notice.starts_with("event 502") and notice.ends_with("stay so")
+        )
+      }
+
+      needs_note = not is_enabled and reports.any(report => report != ReportId(12))
+      expected: List<Text> = if needs_note {
+        ["event 502 is disabled, and will stay so"]
+      } else {
+        []
+      }
+
+      expect notices.filter(notice => notice.contains("is disabled")) == expected
+    }
+  }
+}
+
 // What anyone may have done to event 501 and the reports. A model reads these without a Setup.
 type Happening = link(ReportNumber) | unlink | delete(ReportNumber) | delete_all | define_all
 
