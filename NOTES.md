@@ -1,6 +1,10 @@
 # Notes
 
 ## Open questions for the owner
+- **Should a disabled event get a note when none of its reports is requested?** It gets none, since
+  it looks like any event that someone turned off. That leaves a gap in rule 9: a plan disables an
+  event and is cut short, and before the next plan, the report that they shared is taken out of the
+  request or deleted by hand. Closing the gap would take a note for every event that was turned off.
 - **Which protocol and log format?** SPEC.md names none, but it describes SECS-II event reports
   (S2F33, S2F35, S2F37 and S6F11). The program reads and writes them as SML text, and leaves sending
   them to the host's software. No real chamber's log was at hand to try.
@@ -24,6 +28,7 @@
 7. However often a plan is refused and made again for the same request, each requested event ends up
    with the reports that one uninterrupted plan would have given it.
 8. A plan never links a report that the chamber won't have by then.
+9. No event that a cut-short plan left disabled or unlinked stays so without my being told.
 
 ## Other rules
 Planning:
@@ -34,9 +39,6 @@ Planning:
   Unlinking an event that has no reports changes nothing.
 - An event is unlinked as a whole, so a matching report on it is unlinked and linked again.
 - An event outside the request that sends a replaced report gets the new definition, with a note.
-- If a plan is cut short, the next doesn't restore an event outside the request that was left
-  unlinked or disabled, since someone may have meant that. A note names each one that's unlinked,
-  and each disabled one that the plan relinks.
 - Linking an event is taken to disable it, as the standard says.
 
 Replies:

@@ -33,6 +33,14 @@ unlinked it. They keep their old order, and the requested ones that it lacks fol
 **To drop a report for good,** delete it, or link the event without it once it's unlinked, and add
 that to the conversation. If the request lists the report for another event, only the link will do.
 
+### Events outside the request
+
+A later plan never restores one that was left unlinked or disabled, since someone may have meant
+that. Every plan, even one with no steps, has a note for each that's unlinked, and for each disabled
+one that's linked to a requested report, such as `note: event 600 is disabled, and will stay so`.
+So if you change the request's reports after a refusal, plan once with the old request first, to see
+which events were left disabled. Notes don't change the exit code.
+
 ## Decoding
 
     out/coating decode examples/request.json examples/conversation.sml

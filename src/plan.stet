@@ -116,15 +116,17 @@ pub fn Plan.steps(self) -> List<Step> {
 // that isn't undone.
 pub fn Plan.notices(self, wanted: Request, current: Setup) -> List<Text> {
   var notices = List<Text>()
-  for event in @unlink {
+  for event, reports in current.links {
     if wanted.links.has(event) { continue }
-    for report in current.linked_to(event) {
+    for report in reports {
       if @delete.has(report) {
         notices.push("event {event} also sends report {report}, which will change")
       }
     }
 
-    if not @enable.has(event) { notices.push("event {event} is disabled, and will stay so") }
+    if not current.is_enabled(event) and reports.any(report => wanted.reports.has(report)) {
+      notices.push("event {event} is disabled, and will stay so")
+    }
   }
 
   for event, former in current.former_links {
