@@ -5,17 +5,6 @@
   it looks like any event that someone turned off. That leaves a gap in rule 9: a plan disables an
   event and is cut short, and before the next plan, the report that they shared is taken out of the
   request or deleted by hand. Closing the gap would take a note for every event that was turned off.
-- **Which protocol and log format?** SPEC.md names none, but it describes SECS-II event reports
-  (S2F33, S2F35, S2F37 and S6F11). The program reads and writes them as SML text, and leaves sending
-  them to the host's software. No real chamber's log was at hand to try.
-- **Does the conversation go back to a chamber with no reports?** It's the only source of the
-  current definitions, so the chamber is taken to start with none, and with every event disabled.
-- **Does the chamber spool reports while it's offline?** A report is read by the definitions in
-  force where it stands in the conversation. One that was held back across a redefinition with the
-  same count and types can't be told from a new one.
-- **Can every layer event carry the run and the layer number?** The request has to ask for both on
-  each event. They're never carried over from an earlier event, since one may have been lost.
-- **Are the chamber's ids numbers?** Ids that are text or negative aren't supported.
 
 ## Rules that must always hold
 1. A definition takes effect only when the chamber accepts it.

@@ -91,6 +91,18 @@ Notes and warnings go to standard error. `--csv` prints one CSV table of all the
 left off both while only one request of that kind is waiting. Counts in brackets are optional, and
 comments are `//` or `/* */`. Only S2F33 to S2F38, S2F0 and S6F11 are used, and others are skipped.
 
+## Limits
+
+- Messages are SECS-II, written as SML. No real chamber's log has been tried.
+- The conversation has to start at a chamber with no reports and every event disabled, since it's
+  the only source of the current definitions.
+- A report is read by the definitions in force where it stands in the conversation. One that the
+  chamber held back across a redefinition with the same count and types can't be told from a new one.
+- Every requested event has to carry the run and the layer. They're never carried over from an
+  earlier event, since one may have been lost.
+- Ids have to be numbers, and can't be negative.
+- An unlink of a requested event is always taken to be temporary (see "After an unlink").
+
 ## What's checked
 
 Proved:
