@@ -113,6 +113,12 @@ Proved:
 - A plan unlinks every event of such a report, and disables it if it's enabled. It gives each back
   all of its reports, and enables whatever it disabled. No step deletes every report or switches
   every event. Putting the steps in order and writing them as messages are only tested.
+- A plan gives a requested event that was left unlinked its former reports, except deleted ones that
+  the request doesn't list. Each report that it links is requested, or is one that the event has, or
+  had and that hasn't been deleted since. Finding what an event had and what was deleted, the
+  reports' order and the notes about them are only tested.
+- A plan's notes name each disabled event outside the request that's linked to a requested report.
+  Printing each just once, and the note about an unlinked event, are only tested.
 - A report is used exactly when its definition and link were accepted, its count is right, and each
   requested variable has one value of its type. Each value gets the name for its position. Reading
   the report from text and printing its values are only tested.
@@ -120,5 +126,7 @@ Proved:
   tested.
 
 Also tested, against models on generated input: a strict chamber accepts every plan and ends up as
-requested, even after a plan was cut short, and tables follow the last accepted definition. A script
-decodes 200,000 layers (27 MB), which takes under a second and about 180 MB.
+requested. However often plans for one request are cut short, its events end up with the reports
+that one whole plan gives them, and another event that's left disabled or unlinked gets a note.
+Tables follow the last accepted definition. A script decodes 200,000 layers (27 MB), which takes
+under a second and about 180 MB.

@@ -48,6 +48,27 @@ pub fn make(wanted: Request, current: Setup) -> Plan {
     }
   }
 
+  // A requested event with no reports is linked.
+  claim every event, _ in wanted.links {
+    current.links.has(event) or any link in result.link { link.event == event }
+  }
+
+  // If it was left unlinked, it gets back its reports, except deleted ones that aren't requested.
+  claim every link in result.link {
+    if not current.links.has(link.event) and current.former_links.get(link.event) is some(former) {
+      every report in former.reports {
+        if wanted.reports.has(report) or not former.deleted.has(report) { link.reports.has(report) }
+      }
+    }
+  }
+
+  // No link names a report that may be gone: each is requested, or is one that the event still has.
+  claim every link in result.link {
+    every report in link.reports {
+      wanted.reports.has(report) or survives(current, link.event, report)
+    }
+  }
+
   outdated = wanted.reports.keys()
     .filter(report => current.reports.get(report) != wanted.reports.get(report))
   delete = outdated.filter(report => current.has_report(report))
@@ -73,6 +94,13 @@ pub fn make(wanted: Request, current: Setup) -> Plan {
 spec fn differs(wanted: Request, current: Setup, report: ReportId) -> Bool {
   wanted.reports.has(report)
     and not (current.reports.has(report) and current.reports[report] == wanted.reports[report])
+}
+
+spec fn survives(current: Setup, event: EventId, report: ReportId) -> Bool {
+  if current.links.has(event) { return current.links[event].has(report) }
+  current.former_links.get(event) is some(former)
+    and former.reports.has(report)
+    and not former.deleted.has(report)
 }
 
 fn missing_links(wanted: Request, event: EventId, linked: [ReportId]) -> List<ReportId> {
@@ -115,6 +143,16 @@ pub fn Plan.steps(self) -> List<Step> {
 // cut short may have left such an event unlinked or disabled, but so may someone who meant to, so
 // that isn't undone.
 pub fn Plan.notices(self, wanted: Request, current: Setup) -> List<Text> {
+  // Whatever the steps are, no event outside the request is silently cut off from a requested
+  // report.
+  claim every event, reports in current.links {
+    if not wanted.links.has(event)
+        and not current.is_enabled(event)
+        and reports.any(report => wanted.reports.has(report)) {
+      result.has("event {event} is disabled, and will stay so")
+    }
+  }
+
   var notices = List<Text>()
   for event, reports in current.links {
     if wanted.links.has(event) { continue }

@@ -17,6 +17,10 @@ pub type Request {
   pub readonly links: Map<EventId, List<ReportId>>,
   pub readonly id_formats: IdFormats,
 }
+  // Every report that's to be linked has a definition.
+  claim every _, linked in @links {
+    every report in linked { @reports.has(report) }
+  }
 
 pub data InvalidRequest { reason: Text }
 
