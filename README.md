@@ -97,7 +97,8 @@ comments are `//` or `/* */`. Only S2F33 to S2F38, S2F0 and S6F11 are used, and 
 - The conversation has to start at a chamber with no reports and every event disabled, since it's
   the only source of the current definitions.
 - A report is read by the definitions in force where it stands in the conversation. One that the
-  chamber held back across a redefinition with the same count and types can't be told from a new one.
+  chamber held back across a redefinition with the same count and types can't be told from a new
+  one.
 - Every requested event has to carry the run and the layer. They're never carried over from an
   earlier event, since one may have been lost.
 - Ids have to be numbers, and can't be negative.

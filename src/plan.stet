@@ -143,8 +143,7 @@ pub fn Plan.steps(self) -> List<Step> {
 // cut short may have left such an event unlinked or disabled, but so may someone who meant to, so
 // that isn't undone.
 pub fn Plan.notices(self, wanted: Request, current: Setup) -> List<Text> {
-  // Whatever the steps are, no event outside the request is silently cut off from a requested
-  // report.
+  // Every plan names each disabled event outside the request that's linked to a requested report.
   claim every event, reports in current.links {
     if not wanted.links.has(event)
         and not current.is_enabled(event)
