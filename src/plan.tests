@@ -1,3 +1,4 @@
+import ./drawn_requests { ReportNumber, Wishes, request_for }
 import ./helpers { define, enable, example_request, link, setup_after }
 import ./setup { VariableId }
 
@@ -84,24 +85,48 @@ table Contents | ids: Str {
   reordered    | "2002 2001 2003"
 }
 
-type ReportNumber = Int where 10 <= it <= 12
 data EventState { reports: List<ReportNumber>, is_enabled: Bool }
 
-// The changes that give reports 10 to 12 these contents, and events 500 to 502 these states.
-fn history(contents: [Contents; 3], events: [EventState; 3]) -> List<Change> {
+// The changes that give reports 10 to 12 these variables, and events 500 to 502 these states.
+fn history(variables: [Text], events: [EventState; 3]) -> List<Change> {
   var requests = List<Text>()
-  for index, held in contents {
-    if held != :undefined { requests.push(define("{10 + index}: {held.ids}")) }
+  for index, ids in variables {
+    if ids != "" { requests.push(define("{10 + index}: {ids}")) }
   }
 
   for index, event in events {
-    linked = Set.of(event.reports).keys().filter(report => contents[report - 10] != :undefined)
+    linked = Set.of(event.reports).keys().filter(report => variables[report - 10] != "")
     ids = linked.map(report => "{report}").join(" ")
     if not linked.is_empty() { requests.push(link("{500 + index}: {ids}")) }
     if event.is_enabled { requests.push(enable(true, "{500 + index}")) }
   }
 
   changes(requests)
+}
+
+fn fixed_history(contents: [Contents; 3], events: [EventState; 3]) -> List<Change> {
+  history(contents.map(held => "{held.ids}"), events)
+}
+
+// How a chamber's report compares with the request's. Two that were drawn apart would seldom match.
+type Likeness = undefined | same | reversed | longer
+
+fn related_history(
+  wanted: Request,
+  likenesses: [Likeness; 3],
+  events: [EventState; 3],
+) -> List<Change> {
+  variables = List.filled_by(3, index => {
+    ids = wanted.reports.get(ReportId(u64(10 + index)))?.map(id => "{id}") else ["8"]
+    match likenesses[index] {
+      :undefined => ""
+      :same => ids.join(" ")
+      :reversed => ids.reversed().join(" ")
+      :longer => ids.join(" ") + " 9"
+    }
+  })
+
+  history(variables, events)
 }
 
 fn send(sent: [Change], edit chamber: StrictChamber, edit current: Setup) {
@@ -117,14 +142,12 @@ fn send_plan(wanted: Request, accepted: Size, edit chamber: StrictChamber, edit 
   send(steps, edit chamber, edit current)
 }
 
-test "a strict chamber takes any plan, or a new one after it was cut short" (
-  contents: [Contents; 3],
-  events: [EventState; 3],
-) {
-  wanted = request.parse(example_request.replace("[500]", "[500, 501]"))
+fn expect_plans_reach(wanted: Request, past: [Change]) {
+  requested = wanted.links.keys()
+  added = requested.flat_map(event => wanted.links[event].map(report => (event, report)))
   for cut_after in 0..6 {
     var chamber = StrictChamber {}, current = Setup.new()
-    send(history(contents, events), edit chamber, edit current)
+    send(past, edit chamber, edit current)
     original = chamber
     send_plan(wanted, cut_after, edit chamber, edit current)
 
@@ -135,14 +158,20 @@ test "a strict chamber takes any plan, or a new one after it was cut short" (
       expect chamber.reports.has(Definition { report, variables })
     }
 
-    requested = [EventId(500), EventId(501)]
-    added = requested.flat_map(event => [(event, ReportId(10)), (event, ReportId(11))])
     restored = original.links.filter(((event, _)) => requested.has(event))
     expect Set.of(chamber.links) == Set.of(before.links + restored + added)
     expect Set.of(chamber.enabled) == Set.of(before.enabled + requested)
-    expect before.reports.all(had => had.report != ReportId(12) or chamber.reports.has(had))
+    expect original.reports.all(had => wanted.reports.has(had.report) or chamber.reports.has(had))
     expect make(wanted, current).steps().is_empty()
   }
+}
+
+test "a strict chamber takes any plan, or a new one after it was cut short" (
+  contents: [Contents; 3],
+  events: [EventState; 3],
+) {
+  wanted = request.parse(example_request.replace("[500]", "[500, 501]"))
+  expect_plans_reach(wanted, fixed_history(contents, events))
 }
 
 // Report 11 is requested for event 500 but not for 501. Report 12 and event 502 aren't requested.
@@ -159,15 +188,10 @@ fn StrictChamber.sent_by(self, event: EventId) -> List<ReportId> {
 type StepCount = Int where 0 <= it <= 6
 type Cuts = List<StepCount> where it.size <= 4
 
-test "however often a plan is cut short, requested events end up as if it hadn't been" (
-  contents: [Contents; 3],
-  events: [EventState; 3],
-  later_cuts: Cuts,
-) {
-  wanted = uneven_request()
+fn expect_cuts_lose_nothing(wanted: Request, past: [Change], later_cuts: Cuts) {
   for first_cut in 0..6 {
     var chamber = StrictChamber {}, current = Setup.new()
-    send(history(contents, events), edit chamber, edit current)
+    send(past, edit chamber, edit current)
 
     var uninterrupted = copy chamber, its_setup = copy current
     send_plan(wanted, 6, edit uninterrupted, edit its_setup)
@@ -181,15 +205,18 @@ test "however often a plan is cut short, requested events end up as if it hadn't
   }
 }
 
-test "no plan is silent about an event that an earlier one left disabled or unlinked" (
+test "however often a plan is cut short, requested events end up as if it hadn't been" (
   contents: [Contents; 3],
   events: [EventState; 3],
   later_cuts: Cuts,
 ) {
-  (wanted, other) = (uneven_request(), EventId(502))
+  expect_cuts_lose_nothing(uneven_request(), fixed_history(contents, events), later_cuts)
+}
+
+fn expect_notes_about(other: EventId, wanted: Request, past: [Change], later_cuts: Cuts) {
   for first_cut in 0..=6 {
     var chamber = StrictChamber {}, current = Setup.new()
-    send(history(contents, events), edit chamber, edit current)
+    send(past, edit chamber, edit current)
     original = chamber
 
     cuts: Cuts = [first_cut]
@@ -199,19 +226,43 @@ test "no plan is silent about an event that an earlier one left disabled or unli
       (is_enabled, reports) = (chamber.enabled.has(other), chamber.sent_by(other))
       if is_enabled != original.enabled.has(other) or reports != original.sent_by(other) {
         expect notices.any(
-          notice => notice.starts_with("event 502") and notice.ends_with("stay so")
+          notice => notice.starts_with("event {other}") and notice.ends_with("stay so")
         )
       }
 
-      needs_note = not is_enabled and reports.any(report => report != ReportId(12))
-      expected: List<Text> = if needs_note {
-        ["event 502 is disabled, and will stay so"]
-      } else {
-        []
-      }
+      stopped = chamber.links.filter(((event, report)) => {
+        wanted.reports.has(report)
+          and not wanted.links.has(event)
+          and not chamber.enabled.has(event)
+      })
 
-      expect notices.filter(notice => notice.contains("is disabled")) == expected
+      expected = stopped.map(((event, _)) => "event {event} is disabled, and will stay so")
+      expect notices.filter(notice => notice.contains("is disabled")).sorted()
+        == Set.of(expected).keys().sorted()
     }
+  }
+}
+
+test "no plan is silent about an event that an earlier one left disabled or unlinked" (
+  contents: [Contents; 3],
+  events: [EventState; 3],
+  later_cuts: Cuts,
+) {
+  expect_notes_about(EventId(502), uneven_request(), fixed_history(contents, events), later_cuts)
+}
+
+test "plans for a drawn request reach it, and lose or hide nothing when they're cut short" (
+  wishes: Wishes,
+  likenesses: [Likeness; 3],
+  events: [EventState; 3],
+  later_cuts: Cuts,
+) {
+  wanted = request_for(wishes)
+  past = related_history(wanted, likenesses, events)
+  expect_plans_reach(wanted, past)
+  expect_cuts_lose_nothing(wanted, past, later_cuts)
+  for other in [EventId(500), EventId(501), EventId(502)] {
+    if not wanted.links.has(other) { expect_notes_about(other, wanted, past, later_cuts) }
   }
 }
 

@@ -1,3 +1,4 @@
+import ./drawn_requests { Wishes, mended, request_for }
 import ./helpers { example_request }
 
 test "names are resolved to ids, in the order given" {
@@ -7,6 +8,16 @@ test "names are resolved to ids, in the order given" {
   expect request.reports[ReportId(10)] == [VariableId(1001), VariableId(1002)]
   expect request.links[EventId(500)] == [ReportId(10), ReportId(11)]
   expect request.id_formats.event == :uint4
+}
+
+test "a drawn request is read with just its reports and links, in order" (drawn: Wishes) {
+  (wishes, request) = (mended(drawn), request_for(drawn))
+  expect request.reports.map((report, ids) => "{report}: {ids}")
+    == wishes.map(wish => "{wish.report}: {wish.quantities.map(quantity => quantity.id)}")
+  for event in 500..=502 {
+    reports = wishes.filter(wish => wish.events.has(event)).map(wish => ReportId(u64(wish.report)))
+    expect request.links.get(EventId(u64(event))) == if reports.is_empty() { none } else { reports }
+  }
 }
 
 // Why the example is refused after one replacement.
