@@ -1,0 +1,360 @@
+// Decodes drawn conversations, and compares the tables and remarks with those of a model. The model
+// shares no code with the decoder, and looks back through plain lists for all that it needs.
+import ./drawn_requests { EventNumber, Quantity, ReportNumber, Wish, request_for }
+import ./helpers { define, enable, link }
+
+// Events 500 and 501 each give a part of a layer's row, and event 502 isn't requested.
+fn two_event_request() -> Request {
+  request_for([
+    Wish { report: 10, quantities: [:run, :layer], events: [500, 501] },
+    Wish { report: 11, quantities: [:temperature, :pressure], events: [500] },
+    Wish { report: 12, quantities: [:thickness], events: [501] },
+  ])
+}
+
+const columns = [Quantity.temperature, :pressure, :thickness]
+
+table Layout | ids: Str {
+  identity   | "1001 1002"
+  climate    | "2001 2002"
+  thickness  | "2003"
+  swapped    | "2002 2001"
+  foreign    | "9 2003 2001"
+  whole      | "2003 1002 2002 1001 2001"
+}
+
+type Order =
+  | define(ReportNumber, Layout)
+  | delete(ReportNumber)
+  | delete_all
+  | link(EventNumber, ReportNumber)
+  | unlink(EventNumber)
+  | disable(EventNumber)
+
+const subscription: List<Order> = [
+  :define(10, :identity),
+  :define(11, :climate),
+  :define(12, :thickness),
+  :link(500, 10),
+  :link(500, 11),
+  :link(501, 10),
+  :link(501, 12),
+  :link(502, 10),
+  :link(502, 11),
+]
+
+type Response = accepts | refuses | aborts | waits
+
+// What may be wrong with one report. A :stray one is sent whether or not the event has it.
+type Fault = missing | stray | short | long | mistyped | too_large | contradicted | laid_out(Layout)
+
+type LayerNumber = Int where 9 <= it <= 10  // As text, these would sort the other way.
+type RunName = south | north
+data Occasion { event: EventNumber, run: RunName, layer: LayerNumber, has_drifted: Bool }
+
+type Happening =
+  | accepted(Order)
+  | asked(Order, Response)
+  | late_acceptance
+  | resubscription
+  | event(Occasion)
+  | faulty_event(Occasion, ReportNumber, Fault)
+
+data Field { tag: Text, word: Text, is_in_range: Bool = true }
+data ModelRow { run: Text, layer: Text, cells: List<Text> }  // A missing value is "".
+
+data Model {
+  lines: List<Text> = [],
+  accepted: List<Order> = [],
+  waiting: List<(Int, Order)> = [],  // A request's line is its transaction number too.
+  rows: List<ModelRow> = [],
+  remarks: List<Text> = [],
+}
+
+fn Order.sml(self) -> Text {
+  match self {
+    :define(report, layout) => define("{report}: {layout.ids}")
+    :delete(report) => define("{report}:")
+    :delete_all => define("")
+    :link(event, report) => link("{event}: {report}")
+    :unlink(event) => link("{event}:")
+    :disable(event) => enable(false, "{event}")
+  }
+}
+
+table function_of(order: Order) -> Int {
+  :define(_, _) or :delete(_) or :delete_all => 33
+  :link(_, _) or :unlink(_)                  => 35
+  :disable(_)                                => 37
+}
+
+fn Model.ask(edit self, order: Order, response: Response) {
+  line = @lines.size + 1
+  @lines.push(order.sml().trim().replace(" W ", " W #{line} "))
+  @respond(line, order, response)
+}
+
+fn Model.respond(edit self, line: Int, order: Order, response: Response) {
+  function = function_of(order)
+  match response {
+    :accepts => @lines.push("S2F{function + 1} #{line} <B 0> .")
+    :refuses => @lines.push("S2F{function + 1} #{line} <B 1> .")
+    :aborts => @lines.push("S2F0 #{line} .")
+    :waits => @waiting.push((line, order))
+  }
+
+  if response == :accepts { @accepted.push(order) }
+  if response is :refuses | :aborts {
+    @remarks.push("note: the S2F{function} on line {line} was refused")
+  }
+}
+
+fn Model.latest_layout(self, report: ReportNumber) -> Layout {
+  for order in reverse @accepted {
+    if order is :define(defined, layout) and defined == report { return layout }
+  }
+
+  panic("the subscription defines every report")
+}
+
+// The orders that were accepted since the last of these.
+fn Model.since(self, ends: [Order]) -> [Order] {
+  last = @accepted.find_last_where(order => ends.has(order)) else -1
+  @accepted[last + 1..]
+}
+
+fn Model.is_in_force(self, event: EventNumber, report: ReportNumber) -> Bool {
+  @since([:delete(report), :delete_all]).has(:define(report, @latest_layout(report)))
+    and @since([:delete(report), :delete_all, :unlink(event)]).has(:link(event, report))
+}
+
+fn Layout.quantities(self) -> List<Quantity?> {
+  @ids.words().map(id => copy Quantity.all.first_where(quantity => "{quantity.id}" == id))
+}
+
+// A measurement starts with its variable's id, so one in the wrong column would show.
+fn Occasion.fields(self, layout: Layout) -> List<Field> {
+  layout.quantities().map(held => match held {
+    none => Field { tag: "B", word: "1 2" }
+    some(:run) => Field { tag: "A", word: "'{@run}'" }
+    some(:layer) => Field { tag: "U2", word: "{@layer}" }
+    some(quantity) => Field { tag: "F4", word: "{quantity.id}.{if @has_drifted { 5 } else { 0 }}" }
+  })
+}
+
+// The values in each copy of a report that the chamber sends.
+fn Model.copies(
+  self,
+  occasion: Occasion,
+  report: ReportNumber,
+  fault: Fault?,
+) -> List<List<Field>> {
+  layout = @latest_layout(report)
+  var fields = occasion.fields(layout)
+  last = fields.size - 1
+  match fault {
+    // The chamber goes on sending a report that was unlinked or deleted.
+    none => if not @accepted.has(:link(occasion.event, report)) { return [] }
+    some(:missing) => return []
+    some(:stray) => {}
+    some(:short) => fields.truncate(last)
+    some(:long) => fields.push(Field { tag: "F4", word: "1" })
+    some(:mistyped) => fields[last] = Field { tag: "F8", word: "1" }
+    some(:too_large) => {
+      word: Text = if fields[last].tag == "U2" { "65536" } else { "1e39" }
+      fields[last] = Field { tag: fields[last].tag, word, is_in_range: false }
+    }
+    some(:contradicted) => {
+      return [fields, Occasion { ..occasion, layer: 9, has_drifted: true }.fields(layout)]
+    }
+    some(:laid_out(other)) => fields = occasion.fields(other)
+  }
+
+  [fields]
+}
+
+// Returns none if the report has to be left out.
+fn Model.readings(
+  self,
+  event: EventNumber,
+  report: ReportNumber,
+  fields: [Field],
+) -> List<(Quantity, Text)>? {
+  expected = @latest_layout(report).quantities()
+  if not @is_in_force(event, report) or fields.size != expected.size { return none }
+  var readings = List<(Quantity, Text)>()
+  for at, field in fields {
+    quantity = expected[at] else continue
+    if field.tag != quantity.tag or not field.is_in_range { return none }
+    readings.push((quantity, field.word.replace("'", "")))
+  }
+
+  readings
+}
+
+fn Model.warn(edit self, text: Str) { @remarks.push("warning: line {@lines.size}: {text}") }
+
+fn Model.send_event(edit self, occasion: Occasion, faulty: ReportNumber?, fault: Fault?) {
+  var sent = List<(ReportNumber, List<Field>)>(), written = List<(Int, Text)>()
+  for report in 10..=12 {
+    for fields in @copies(occasion, report, if report == faulty { fault } else { none }) {
+      sent.push((report, fields))
+      written.push((report, fields.map(field => "<{field.tag} {field.word}>").join(" ")))
+    }
+  }
+
+  @lines.push(helpers.event(occasion.event, written).trim())
+  if occasion.event == 502 { return }
+
+  var readings = List<(Quantity, Text)>()
+  for (report, fields) in sent {
+    match @readings(occasion.event, report, fields) {
+      some(usable) => readings.extend(usable)
+      none => @warn("a report was left out")
+    }
+  }
+
+  (run, layer) = (@agreed(readings, :run), @agreed(readings, :layer))
+  @record(ModelRow { run, layer, cells: columns.map(column => @agreed(readings, column)) })
+}
+
+fn Model.agreed(edit self, readings: [(Quantity, Text)], quantity: Quantity) -> Text {
+  var words = readings.filter(reading => reading.0 == quantity).map(reading => copy reading.1)
+  words.dedup()
+  for _ in 1..words.size { @warn("{quantity} was left out") }
+  if words is [word] { word } else { "" }
+}
+
+fn Model.record(edit self, new: ModelRow) {
+  if new.run == "" or new.layer == "" { return @warn("the event was left out") }
+  at = @rows.find_last_where(row => row.run == new.run and row.layer == new.layer)
+    else return @rows.push(new)
+  merged = List.filled_by(3, column => {
+    Set.of([@rows[at].cells[column], new.cells[column]]).filter(cell => cell != "").keys()
+  })
+
+  if merged.all(values => values.size <= 1) {
+    @rows[at].cells = merged.map(values => values.join(""))
+  } else {
+    @warn("run {new.run}, layer {new.layer} has new values, so it gets another row")
+    @rows.push(new)
+  }
+}
+
+fn modeled(happenings: [Happening]) -> Model {
+  var model = Model {}
+  for happening in [Happening.resubscription] + happenings {
+    match happening {
+      :accepted(order) => model.ask(order, :accepts)
+      :asked(order, response) => model.ask(order, response)
+      :late_acceptance => if model.waiting.pop() is some((line, order)) {
+        model.respond(line, order, :accepts)
+      }
+      :resubscription => for order in subscription { model.ask(order, :accepts) }
+      :event(occasion) => model.send_event(occasion, none, none)
+      :faulty_event(occasion, report, fault) => model.send_event(occasion, report, fault)
+    }
+  }
+
+  for (line, order) in model.waiting {
+    sent = "the S2F{function_of(order)} on line {line}"
+    model.remarks.push("warning: {sent} has no reply, so it isn't counted as accepted")
+  }
+
+  runs = model.rows.map(row => copy row.run)
+  model.rows.sort_by(row => (row.run != runs[0], row.layer == "10"))
+  for row in model.rows {
+    missing = [0, 1, 2].filter(at => row.cells[at] == "").map(at => columns[at].name).join(" or ")
+    if missing != "" {
+      model.remarks.push("warning: run {row.run}, layer {row.layer} has no {missing}")
+    }
+  }
+
+  if runs.is_empty() {
+    model.remarks.push("note: the requested events reported no layers")
+  }
+
+  model
+}
+
+// The text tables, with one space between cells.
+fn Model.text_lines(self) -> List<Text> {
+  var lines = List<Text>()
+  for at, row in @rows {
+    if at == 0 or row.run != @rows[at - 1].run {
+      if at > 0 { lines.push("") }
+      lines.append(["Run {row.run}", "layer temperature pressure thickness"])
+    }
+
+    lines.push("{row.layer} {row.cells.map(cell => cell.pad_end(1, '-')).join(" ")}")
+  }
+
+  lines
+}
+
+// The model says what's left out or refused, and other tests have the wording of the reasons.
+fn without_reason(remark: Remark) -> Text {
+  text = "{remark.severity}: {remark.text}"
+  for verdict in ["left out", "refused"] {
+    if text.cut_text(verdict) is (subject, some(_)) { return subject + verdict }
+  }
+
+  text
+}
+
+fn expect_as_modeled(happenings: [Happening]) {
+  (wanted, model) = (two_event_request(), modeled(happenings))
+  log = model.lines.join("\n")
+  outcome = write_layers(wanted, log, :csv)
+  rows = model.rows.map(row => "{row.run},{row.layer},{row.cells.join(",")}\n")
+  expect outcome.output == "run,layer,temperature,pressure,thickness\n{rows.join("")}"
+  expect outcome.remarks.map(without_reason).sorted() == model.remarks.sorted()
+  expect outcome.exit_code()
+    == if model.remarks.any(text => text.starts_with("warning")) { 1 } else { 0 }
+
+  printed = write_layers(wanted, log, :text).output
+  expect printed.lines().map(line => line.words().list().join(" ")) == model.text_lines()
+}
+
+// Four lists make for longer conversations, in which layers come up again.
+test "decoding matches the model, whatever is defined, linked and reported" (
+  stretches: [List<Happening>; 4],
+) {
+  expect_as_modeled(stretches.flat_map(stretch => copy stretch))
+}
+
+test "decoding matches the model for each fault in each report, after each kind of order" {
+  first = Occasion { event: 500, run: :south, layer: 10, has_drifted: false }
+  second = Occasion { ..first, event: 501 }
+  orders: List<Order> = [
+    :define(11, :whole),
+    :define(12, :foreign),
+    :delete(11),
+    :delete_all,
+    :link(500, 12),
+    :unlink(501),
+    :disable(500),
+  ]
+  faults: List<Fault> = [
+    :missing,
+    :stray,
+    :short,
+    :long,
+    :mistyped,
+    :too_large,
+    :contradicted,
+    :laid_out(:swapped),
+  ]
+  for order in orders {
+    for fault in faults {
+      for report in 10..=12 {
+        expect_as_modeled([
+          :accepted(order),
+          :faulty_event(first, report, fault),
+          :faulty_event(second, report, fault),
+          :event(Occasion { ..first, has_drifted: true }),
+        ])
+      }
+    }
+  }
+}
