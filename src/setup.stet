@@ -1,4 +1,5 @@
 // What a chamber has been told to report, and how each accepted change alters that.
+part effects
 
 pub type VariableId = distinct u64
 pub type ReportId = distinct u64
@@ -32,6 +33,9 @@ pub type Setup {
   enabled: Map<EventId, Bool> = Map(),
   are_others_enabled: Bool = false,
 }
+  // An event that has no reports isn't in `links`, and only such an event has former reports.
+  claim every _, linked in @links { not linked.is_empty() }
+  claim every event, _ in @former_links { not @links.has(event) }
 
 pub fn Setup.new() -> Setup { Setup {} }
 
@@ -54,52 +58,139 @@ pub fn Setup.has_report(self, report: ReportId) -> Bool {
 
 // Makes a change that the chamber accepted. Whether it should have is for the chamber to say.
 pub fn Setup.apply(edit self, change: Change) {
+  claim takes_effect(change, old self, self)
+
   match change {
-    :define(definitions) => {
-      if definitions.is_empty() {
-        @reports.clear()
-        @links.clear()
-        for _, edit former in @former_links { former.deleted = Set.of(former.reports) }
-      }
+    :define([]) => @delete_all()
+    :define(definitions) => for at, definition in definitions {
+      invariant are_defined(definitions[..at], old self, self)
 
-      for definition in definitions { @define(definition) }
+      @define(definition)
     }
-    :link(links) => for link in links { @link(link) }
-    :enable(is_enabled, events) => {
-      if events.is_empty() {
-        @enabled.clear()
-        @are_others_enabled = is_enabled
-      }
+    :link(links) => for at, link in links {
+      invariant are_linked(links[..at], old self, self)
 
-      for event in events { @enabled[event] = is_enabled }
+      @link(link)
     }
+    :enable(is_enabled, events) => @enable(is_enabled, events)
+  }
+}
+
+fn Setup.delete_all(edit self) {
+  claim are_all_deleted(old self, self)
+
+  @reports.clear()
+  @links.clear()
+  for _, edit former in @former_links { former.deleted = Set.of(former.reports) }
+}
+
+fn Setup.enable(edit self, is_enabled: Bool, events: [EventId]) {
+  claim are_switched(is_enabled, events, old self, self)
+
+  if events.is_empty() {
+    @enabled.clear()
+    @are_others_enabled = is_enabled
+  }
+
+  spec was = self
+  for at, event in events {
+    invariant every other: EventId {
+      @is_enabled(other) == if events[..at].has(other) { is_enabled } else { was.is_enabled(other) }
+    }
+
+    @enabled[event] = is_enabled
   }
 }
 
 fn Setup.define(edit self, definition: Definition) {
+  claim are_defined([definition], old self, self)
+
   if definition.variables.is_empty() {
-    @reports.swap_remove(definition.report)
-    for _, edit reports in @links { reports.retain(report => report != definition.report) }
-    @links.retain((_, reports) => not reports.is_empty())
-    for _, edit former in @former_links {
-      if former.reports.has(definition.report) { former.deleted.add(definition.report) }
-    }
+    @delete(definition.report)
   } else {
     @reports[definition.report] = definition.variables
   }
 }
 
+fn Setup.delete(edit self, deleted: ReportId) {
+  claim every report: ReportId {
+    @reports.get(report) == if report == deleted { none } else { (old @reports).get(report) }
+  }
+
+  claim every event: EventId {
+    @standing(event) == (old self).standing(event).without(deleted)
+  }
+
+  @reports.swap_remove(deleted)
+  drop_from_links(edit @links, deleted)
+  mark_deleted(edit @former_links, deleted)
+}
+
+fn drop_from_links(edit links: Map<EventId, List<ReportId>>, deleted: ReportId) {
+  claim every _, reports in links { not reports.is_empty() }
+  claim every event: EventId {
+    (links.get(event) else [])
+      == ((old links).get(event) else []).filter(report => report != deleted)
+  }
+
+  for _, edit reports in links { reports.retain(report => report != deleted) }
+  prove every event: EventId { links.has(event) == (old links).has(event) }
+  prove every event, reports in old links {
+    links.get(event) == reports.filter(report => report != deleted)
+  }
+
+  links.retain((_, reports) => not reports.is_empty())
+}
+
+fn mark_deleted(edit former_links: Map<EventId, FormerLink>, deleted: ReportId) {
+  claim every event: EventId { former_links.has(event) == (old former_links).has(event) }
+  claim every event, was in old former_links {
+    former_links.get(event) is some(now)
+      and now.reports == was.reports
+      and now.surviving() == was.surviving().filter(report => report != deleted)
+  }
+
+  for _, edit former in former_links { former.lose(deleted) }
+}
+
+fn FormerLink.lose(edit self, deleted: ReportId) {
+  claim @reports == old @reports
+  claim @surviving() == (old self).surviving().filter(report => report != deleted)
+
+  if @reports.has(deleted) { @deleted.add(deleted) }
+  proof one_more_deletion(@reports, old @deleted, @deleted, deleted)
+}
+
+proof fn one_more_deletion(
+  reports: [ReportId],
+  was: Set<ReportId>,
+  now: Set<ReportId>,
+  deleted: ReportId,
+) {
+  require every report in reports { now.has(report) == (was.has(report) or report == deleted) }
+  claim reports.filter(report => not now.has(report))
+    == reports.filter(report => not was.has(report)).filter(report => report != deleted)
+}
+
 fn Setup.link(edit self, link: Link) {
+  claim are_linked([link], old self, self)
+
   if link.reports.is_empty() {
     if @links.swap_remove(link.event) is some(reports) {
       @former_links[link.event] = FormerLink { reports }
     }
   } else {
     @former_links.swap_remove(link.event)
-    for report in link.reports { @links.get_or_insert(link.event, []).push_unique(report) }
+    add_reports(edit @links.get_or_insert(link.event, []), link.reports)
 
     // The standard has a newly linked event start out disabled. Not every chamber follows that, but
     // assuming so costs at most a needless enable, where the opposite would lose measurements.
     @enabled[link.event] = false
   }
+}
+
+fn add_reports(edit linked: List<ReportId>, added: [ReportId]) {
+  claim linked == joined(old linked, added)
+
+  for report in added { linked.push_unique(report) }
 }
