@@ -28,6 +28,35 @@ pub fn Conversation.hear(edit self, line: Int, message: Message) -> Refusal? {
   // Only a reply of <B 0> to a waiting request, with its number, ever changes the setup.
   claim identical(@setup, old @setup) or any sent in old @unanswered { accepts(message, sent) }
 
+  // A request waits for its reply, with the change that its body asks for.
+  claim every kind: Kind {
+    if message.stream == 2 and message.function == kind.function {
+      change = protocol.read_change(kind, message.body)
+      succeeds
+        and @unanswered
+          == old @unanswered + [Sent { line, kind, transaction: message.transaction, change }]
+    }
+  }
+
+  // It goes on waiting until a reply or an abort with its number comes, and no longer.
+  claim if succeeds and not (message.stream == 2 and message.function is 33 | 35 | 37) {
+    @unanswered == (old @unanswered).filter(sent => not closes(message, sent))
+  }
+
+  // An acceptance always takes effect, or else the reading stops there.
+  claim every sent in old @unanswered {
+    if succeeds and accepts(message, sent) {
+      sent.change is some(change) and setup.takes_effect(change, old @setup, @setup)
+    }
+  }
+
+  // It doesn't stop if that request could be read, and no other that's waiting could be meant.
+  claim every sent in old @unanswered {
+    if accepts(message, sent) and sent.change is not none {
+      succeeds == ((old @unanswered).count(other => closes(message, other)) == 1)
+    }
+  }
+
   if protocol.request_kind(message) is some(kind) {
     change = protocol.read_change(kind, message.body)
     @unanswered.push(Sent { line, kind, transaction: message.transaction, change })
@@ -54,6 +83,12 @@ pub fn Conversation.hear(edit self, line: Int, message: Message) -> Refusal? {
       reason: "the reply to {request} isn't one byte, such as <B 0>",
     }
   }
+}
+
+spec fn closes(message: Message, sent: Sent) -> Bool {
+  message.stream == 2
+    and (message.function == 0 or message.function == sent.kind.function + 1)
+    and message.transaction == sent.transaction
 }
 
 spec fn accepts(message: Message, sent: Sent) -> Bool {
