@@ -69,6 +69,34 @@ pub fn make(wanted: Request, current: Setup) -> Plan {
     }
   }
 
+  // Each requested event is linked to all of its requested reports, or has them and keeps them.
+  claim every event, requested in wanted.links {
+    every report in requested {
+      (current.links.has(event)
+          and current.links[event].has(report)
+          and not result.unlink.has(event))
+        or any link in result.link { link.event == event and link.reports.has(report) }
+    }
+  }
+
+  // It's enabled too, unless it is already and the plan doesn't touch it.
+  claim every event, _ in wanted.links { result.enable.has(event) or current.is_enabled(event) }
+  claim every link in result.link {
+    result.disable.has(link.event) or not current.is_enabled(link.event)
+  }
+
+  // No other event is turned on.
+  claim every event in result.enable { wanted.links.has(event) or current.is_enabled(event) }
+
+  // An empty list would make a link into an unlink, and a definition into a deletion.
+  claim every link in result.link { not link.reports.is_empty() }
+  claim every entry in result.define { wanted.reports.get(entry.report) == entry.variables }
+
+  // An event is only linked once it has no reports.
+  claim every link in result.link {
+    result.unlink.has(link.event) or not current.links.has(link.event)
+  }
+
   outdated = wanted.reports.keys()
     .filter(report => current.reports.get(report) != wanted.reports.get(report))
   delete = outdated.filter(report => current.has_report(report))
@@ -81,10 +109,23 @@ pub fn make(wanted: Request, current: Setup) -> Plan {
   })
 
   relink = unlink + wanted.links.keys().filter(event => not current.links.has(event))
-  link = relink.map(event => {
-    kept = current.links.get(event) else restored_reports(wanted, current, event)
-    Link { event, reports: kept + missing_links(wanted, event, kept) }
-  })
+  link = relink.map(event => Link { event, reports: reports_for(wanted, current, event) })
+  prove every event, requested in wanted.links {
+    every report in requested {
+      relink.has(event)
+        or (current.links.has(event) and current.links[event].has(report) and not unlink.has(event))
+    }
+  }
+
+  prove every event in relink {
+    any entry in link { entry.event == event }
+  }
+
+  prove every entry in link {
+    if wanted.links.get(entry.event) is some(requested) {
+      every report in requested { entry.reports.has(report) }
+    }
+  }
 
   disable = relink.filter(event => current.is_enabled(event))
   enable = disable + wanted.links.keys().filter(event => not current.is_enabled(event))
@@ -103,7 +144,24 @@ spec fn survives(current: Setup, event: EventId, report: ReportId) -> Bool {
     and not former.deleted.has(report)
 }
 
+// What an event is linked to: the reports that it has or gets back, and then the ones that it
+// lacks.
+fn reports_for(wanted: Request, current: Setup, event: EventId) -> List<ReportId> {
+  claim if wanted.links.get(event) is some(requested) {
+    every report in requested { result.has(report) }
+  }
+
+  claim if wanted.links.has(event) or current.links.has(event) { not result.is_empty() }
+
+  kept = current.links.get(event) else restored_reports(wanted, current, event)
+  kept + missing_links(wanted, event, kept)
+}
+
 fn missing_links(wanted: Request, event: EventId, linked: [ReportId]) -> List<ReportId> {
+  claim if result.is_empty() and wanted.links.get(event) is some(requested) {
+    every report in requested { linked.has(report) }
+  }
+
   reports = wanted.links.get(event) else return []
   reports.filter(report => not linked.has(report))
 }
@@ -121,6 +179,17 @@ pub data Step { title: Text, change: Change }
 pub fn Plan.steps(self) -> List<Step> {
   // No step deletes every report, or switches every event.
   claim every step in result { step.change is not :define([]) | :enable(_, []) }
+
+  // The order is disable, unlink, delete, define, link and enable, and no entry is lost or added.
+  claim result.map(step => step.change)
+    == [
+      Change.enable(false, @disable),
+      :link(@unlink.map(event => Link { event, reports: [] })),
+      :define(@delete.map(report => Definition { report, variables: [] })),
+      :define(@define),
+      :link(@link),
+      :enable(true, @enable),
+    ].filter(change => change is not :define([]) | :link([]) | :enable(_, []))
 
   steps = [
     Step { title: "Disable events", change: :enable(false, @disable) },

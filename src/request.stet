@@ -21,6 +21,8 @@ pub type Request {
   claim every _, linked in @links {
     every report in linked { @reports.has(report) }
   }
+  // An empty list of reports would unlink its event.
+  claim every _, linked in @links { not linked.is_empty() }
 
 pub data InvalidRequest { reason: Text }
 
