@@ -1,4 +1,6 @@
 // Compares a request with the chamber's setup, and works out the changes that it needs.
+part plan_effects, proofs/stages
+
 import ./request { Request }
 import ./setup { Change, Definition, EventId, Link, ReportId, Setup }
 
