@@ -25,6 +25,44 @@ pub type Item =
   | values(Format, List<Value>)  // A whole string is one value.
   | malformed(Text)  // An item that contradicts its own type or count, with what's wrong.
 
+// Whether a value is of this type and in its range. It's written apart from the code that reads
+// one.
+pub spec fn Format.admits(self, value: Value) -> Bool {
+  match self {
+    :ascii => value is :text(text) and every byte in text.bytes { byte < 128 }
+    :boolean => value is :boolean(_)
+    :int1 => is_signed(value, 8)
+    :int2 => is_signed(value, 16)
+    :int4 => is_signed(value, 32)
+    :int8 => is_signed(value, 64)
+    :binary | :uint1 => is_unsigned(value, 8)
+    :uint2 => is_unsigned(value, 16)
+    :uint4 => is_unsigned(value, 32)
+    :uint8 => is_unsigned(value, 64)
+    :float4 => value is :float(digits) and digits.to_f32() is not none
+    :float8 => value is :float(digits) and digits.to_float() is not none
+  }
+}
+
+type Width = Int where 8 <= it <= 64
+
+spec fn is_signed(value: Value, bits: Width) -> Bool {
+  value is :integer(number) and -(1 << (bits - 1)) <= number < (1 << (bits - 1))
+}
+
+spec fn is_unsigned(value: Value, bits: Width) -> Bool {
+  value is :integer(number) and 0 <= number < (1 << bits)
+}
+
+// Whether every value in it, however deep, is one that its own item's type admits.
+pub spec fn Item.is_in_range(self) -> Bool {
+  match self {
+    :list(children) => every child in children { child.is_in_range() }
+    :values(format, values) => every value in values { format.admits(value) }
+    :malformed(_) => true
+  }
+}
+
 pub fn Format.from_tag(tag: Str) -> Format? {
   for format in Format.all {
     if format.tag.equals_no_case_ascii(tag) { return format }
@@ -35,6 +73,8 @@ pub fn Format.from_tag(tag: Str) -> Format? {
 
 // Whether this is a type of integer, and the number is in its range.
 pub fn Format.holds(self, number: i128) -> Bool {
+  claim result == (self != :binary and @admits(:integer(number)))
+
   match self {
     :int1 => -0x80 <= number <= 0x7f
     :int2 => -0x8000 <= number <= 0x7fff
@@ -52,6 +92,15 @@ pub fn Format.is_integer(self) -> Bool { @holds(0) }
 
 // Reads one unquoted word as a value of this type. In a string, that's a character's code.
 pub fn Format.parse(self, word: Str) -> Value? {
+  claim if result is some(value) { @admits(value) }
+
+  // An integer that's in range is never refused or altered, and a float keeps its digits.
+  claim if parse_integer(word) is some(number) and @admits(:integer(number)) {
+    result == :integer(number)
+  }
+
+  claim if result is some(:float(digits)) { digits == word }
+
   match self {
     :ascii => {
       code = try u8.of(try parse_integer(word))

@@ -14,6 +14,8 @@ pub data Message {
   body: Item? = none,
 }
 
+pub spec fn Message.is_in_range(self) -> Bool { @body?.is_in_range() else true }
+
 // The failure for text that doesn't have the structure of a message. A wrong count or value only
 // makes its own item :malformed, so that one bad reading doesn't hide the rest of a log.
 pub data SyntaxError { line: Int, reason: Text }
@@ -34,6 +36,9 @@ pub fn Reader.new(text: Str) -> Reader {
 
 // Returns the next message, or none at the end of the text.
 pub fn Reader.next(edit self) -> Message? {
+  // Whatever the text, no value is read that's outside its type's range.
+  claim if succeeds and result is some(message) { message.is_in_range() }
+
   _ = try @input.skip_to_token()
   @line += @input.text_since(@start).count("\n")
   @start = @input.offset()
@@ -46,6 +51,8 @@ pub fn Reader.next(edit self) -> Message? {
 }
 
 fn parse_message(edit input: scan.Scanner) -> Message {
+  claim if succeeds { result.is_in_range() }
+
   (stream, function) = parse_name(input.eat_word(name_bytes).upper_ascii())
     else fail input.error("expected a message, such as S6F11")
   var message = Message { stream, function, wants_reply: input.eat_keyword("W", name_bytes) }
@@ -68,6 +75,7 @@ fn parse_transaction(word: Str) -> u32? { u32.of(try items.parse_integer(word)) 
 
 fn parse_item(edit input: scan.Scanner) -> Item {
   max_depth 1000  // This only protects the stack. Real messages nest a few levels.
+  claim if succeeds { result.is_in_range() }
 
   if not input.eat_token("<") { fail input.error("expected < or >") }
   tag = input.eat_word(name_bytes)
@@ -115,6 +123,8 @@ fn parse_quoted(edit input: scan.Scanner, quote: Str) -> Token {
 }
 
 fn values_item(tag: Str, count: Int?, tokens: [Token]) -> Item {
+  claim result.is_in_range()
+
   format = Format.from_tag(tag) else return :malformed("an item of the unknown type \"{tag}\"")
   var values = List<Value>()
   for token in tokens {
