@@ -97,7 +97,7 @@ fn gather(edit gathered: Layers, wanted: Request, current: Setup, message: Messa
   sample = {
     event = protocol.read_event(message)
     if not wanted.links.has(event.id) { return [] }
-    decode.sample(wanted, current, event, warning => warnings.push(warning))
+    decode.sample(wanted, current, event, edit warnings)
   } catch rejected {
     return warnings + ["the event was left out: {rejected.reason}"]
   }

@@ -1,27 +1,41 @@
 // Gives an event's bare values their meaning, by the definitions that the chamber accepted.
+part meaning
+
 import ./items { Format, Item, Value }
 import ./protocol { Event, Rejected, Report }
 import ./request { Request, Variable }
-import ./setup { EventId, Setup, VariableId }
+import ./setup { EventId, ReportId, Setup, VariableId }
 
 // What one event says about one layer.
 pub data Sample { run: Text, layer: i128, measurements: Map<VariableId, Value> }
 
 data Reading { variable: VariableId, value: Value }
 
-// Fails if the event's run or layer isn't known. Calls `warn` about each part that it leaves out.
-pub fn sample(wanted: Request, current: Setup, event: Event, warn: fn(Str)) -> Sample {
-  var readings = List<Reading>()
-  for item in event.reports() {
-    labeled = label(wanted, current, event.id, protocol.read_report(item)) catch rejected {
-      warn("a report was left out: {rejected.reason}")
-      continue
+// Fails if the event's run or layer isn't known. Adds a warning about each part that it leaves out.
+pub fn sample(wanted: Request, current: Setup, event: Event, edit warnings: List<Text>) -> Sample {
+  // It has just the measurements that the event's usable reports agree on, and their run and layer.
+  claim if succeeds {
+    every variable: VariableId {
+      every value: Value {
+        (result.measurements.get(variable) == value)
+          == measures(wanted, current, event, variable, value)
+      }
     }
-
-    readings.append(labeled)
   }
 
-  var values = agreed_values(wanted, readings, warn)
+  claim if succeeds { is_about(wanted, current, event, result.run, result.layer) }
+  claim every run: Text {
+    every layer: i128 {
+      if is_about(wanted, current, event, run, layer) { succeeds }
+    }
+  }
+
+  // There's a warning exactly when a report or a variable is left out.
+  claim if succeeds {
+    (warnings.size > old warnings.size) == leaves_out(wanted, current, event)
+  }
+
+  var values = event_values(wanted, current, event, edit warnings)
   run = "{values.swap_remove(wanted.run.id) else fail unknown(wanted.run)}"
   if run.is_blank() { fail unknown(wanted.run) }
   some(:integer(layer)) = values.swap_remove(wanted.layer.id) else fail unknown(wanted.layer)
@@ -29,6 +43,112 @@ pub fn sample(wanted: Request, current: Setup, event: Event, warn: fn(Str)) -> S
 }
 
 fn unknown(key: Variable) -> Rejected { Rejected { reason: "its {key.name} isn't known" } }
+
+fn event_values(
+  wanted: Request,
+  current: Setup,
+  event: Event,
+  edit warnings: List<Text>,
+) -> Map<VariableId, Value> {
+  claim succeeds == (event.contents is :list(_))
+  claim if succeeds {
+    every variable: VariableId {
+      every value: Value {
+        (result.get(variable) == value) == agrees_on(wanted, current, event, variable, value)
+      }
+    }
+  }
+
+  claim if succeeds {
+    (warnings.size > old warnings.size) == leaves_out(wanted, current, event)
+  }
+
+  readings = usable_readings(wanted, current, event.id, event.reports(), edit warnings)
+  prove every variable: VariableId {
+    every value: Value {
+      reads(readings, variable, value) == event_gives(wanted, current, event, variable, value)
+    }
+  }
+
+  prove every reading in readings {
+    event_gives(wanted, current, event, reading.variable, reading.value)
+  }
+
+  prove every variable: VariableId {
+    every value: Value {
+      agrees_on(wanted, current, event, variable, value)
+        == (reads(readings, variable, value) and not is_disputed(readings, variable))
+    }
+  }
+
+  prove every reading in readings {
+    is_disputed(readings, reading.variable)
+      != agrees_on(wanted, current, event, reading.variable, reading.value)
+  }
+
+  prove contradicts_itself(wanted, current, event)
+    == any variable: VariableId { is_disputed(readings, variable) }
+  agreed_values(wanted, readings, edit warnings)
+}
+
+fn usable_readings(
+  wanted: Request,
+  current: Setup,
+  event: EventId,
+  reports: [Item],
+  edit warnings: List<Text>,
+) -> List<Reading> {
+  claim every variable: VariableId {
+    every value: Value {
+      reads(result, variable, value)
+        == any item in reports { gives(wanted, current, event, item, variable, value) }
+    }
+  }
+
+  // Each report that's left out gets a warning of its own.
+  claim warnings.size
+    == old warnings.size + reports.count(item => not is_usable(wanted, current, event, item))
+
+  var readings = List<Reading>()
+  for at, item in reports {
+    invariant every variable: VariableId {
+      every value: Value {
+        reads(readings, variable, value)
+          == any done in reports[..at] { gives(wanted, current, event, done, variable, value) }
+      }
+    }
+
+    invariant warnings.size
+      == old warnings.size
+        + reports[..at].count(done => not is_usable(wanted, current, event, done))
+
+    labeled = read_and_label(wanted, current, event, item) catch rejected {
+      warnings.push("a report was left out: {rejected.reason}")
+      continue
+    }
+
+    readings.append(labeled)
+  }
+
+  readings
+}
+
+spec fn reads(readings: [Reading], variable: VariableId, value: Value) -> Bool {
+  any reading in readings { reading.variable == variable and reading.value == value }
+}
+
+fn read_and_label(wanted: Request, current: Setup, event: EventId, item: Item) -> List<Reading> {
+  claim succeeds == is_usable(wanted, current, event, item)
+  claim if succeeds {
+    every variable: VariableId {
+      every value: Value {
+        reads(result, variable, value) == gives(wanted, current, event, item, variable, value)
+      }
+    }
+  }
+
+  label(wanted, current, event, protocol.read_report(item))
+}
 
 // Returns the requested values in a report. One that doesn't fit rejects the whole report, since it
 // suggests that the others aren't where the definition puts them either.
@@ -55,9 +175,9 @@ fn label(wanted: Request, current: Setup, event: EventId, report: Report) -> Lis
 
   // Every requested value in it is kept.
   claim if succeeds and current.reports.get(report.id) is some(ids) {
-    every id in ids {
+    every at, id in ids {
       if wanted.variables.has(id) {
-        any reading in result { reading.variable == id }
+        report.values[at] is :values(_, [value]) and reads(result, id, value)
       }
     }
   }
@@ -96,17 +216,49 @@ fn single_value(item: Item, format: Format) -> Value? {
 }
 
 // A variable may be in several of an event's reports. If they disagree, none of them is believed.
-fn agreed_values(wanted: Request, readings: [Reading], warn: fn(Str)) -> Map<VariableId, Value> {
+fn agreed_values(
+  wanted: Request,
+  readings: [Reading],
+  edit warnings: List<Text>,
+) -> Map<VariableId, Value> {
+  claim every variable: VariableId {
+    every value: Value {
+      (result.get(variable) == value)
+        == (reads(readings, variable, value) and not is_disputed(readings, variable))
+    }
+  }
+
+  claim warnings.size >= old warnings.size
+  claim (warnings.size > old warnings.size)
+    == any variable: VariableId { is_disputed(readings, variable) }
+
   var values = Map<VariableId, Value>(), disputed = Set<VariableId>()
-  for reading in readings {
+  for at, reading in readings {
+    invariant every variable, value in values { reads(readings[..at], variable, value) }
+    invariant every done in readings[..at] {
+      disputed.has(done.variable) or values.get(done.variable) == done.value
+    }
+
+    invariant every variable in disputed { is_disputed(readings, variable) }
+    invariant warnings.size >= old warnings.size
+    invariant (warnings.size > old warnings.size) == (disputed.size > 0)
+
     earlier = values.put(reading.variable, reading.value) else continue
     if earlier != reading.value {
       name = wanted.variables[reading.variable].name
-      warn("{name} was left out: it's given as both {earlier} and {reading.value}")
+      warnings.push("{name} was left out: it's given as both {earlier} and {reading.value}")
       disputed.add(reading.variable)
     }
   }
 
   values.retain((variable, _) => not disputed.has(variable))
   values
+}
+
+spec fn is_disputed(readings: [Reading], variable: VariableId) -> Bool {
+  any one in readings {
+    any other in readings {
+      one.variable == variable and other.variable == variable and one.value != other.value
+    }
+  }
 }

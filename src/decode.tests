@@ -8,18 +8,13 @@ fn decoded(text: Str) -> Text {
     link("500: 10 11 12, 501: 13"),
   ])
   message = helpers.message(text)
-  var said = ""
-  kept = sample(
-    wanted,
-    current,
-    protocol.read_event(message),
-    warning => said += "{warning}; ",
-  ) catch rejected {
-    return said + rejected.reason
+  var warnings = List<Text>()
+  kept = sample(wanted, current, protocol.read_event(message), edit warnings) catch rejected {
+    return (warnings + [rejected.reason]).join("; ")
   }
 
   cells = kept.measurements.map((id, value) => " {wanted.variables[id].name}={value}")
-  "{said}{kept.run}/{kept.layer}{cells.sorted().join("")}"
+  (warnings + ["{kept.run}/{kept.layer}{cells.sorted().join("")}"]).join("; ")
 }
 
 fn with_identity(reports: List<(Int, Text)>) -> Text {

@@ -153,8 +153,18 @@ pub fn Item.describe(self) -> Text {
   }
 }
 
+pub spec fn Value.is_spelled(self, written: Str) -> Bool {
+  match self {
+    :integer(number) => written.bytes == signed_decimal(number)
+    :float(text) | :text(text) => written == text
+    :boolean(truth) => written == if truth { "true" } else { "false" }
+  }
+}
+
 pub Value is Shown {
   fn text(self) -> Text {
+    claim @is_spelled(result)
+
     match self {
       :integer(number) => "{number}"
       :float(text) | :text(text) => text

@@ -45,8 +45,15 @@ fn read_link(item: Item) -> Link? {
 
 // An id may have any integer type, since a chamber needn't echo the one that the host used.
 fn read_id(item: Item) -> u64? {
+  claim result == id_in(item)
+
   :values(format, [:integer(number)]) = item else return none
   if format.holds(number) { u64.of(number) } else { none }
+}
+
+pub spec fn id_in(item: Item) -> u64? {
+  :values(format, [:integer(number)]) = item else return none
+  if format != :binary and format.admits(:integer(number)) { u64.of(number) } else { none }
 }
 
 // Returns none unless every entry can be read.

@@ -23,6 +23,9 @@ pub type Request {
   }
   // An empty list of reports would unlink its event.
   claim every _, linked in @links { not linked.is_empty() }
+  // An id stands for just one variable.
+  claim every id, variable in @variables { variable.id == id }
+  claim @run.id != @layer.id
 
 pub data InvalidRequest { reason: Text }
 
@@ -79,8 +82,13 @@ pub fn parse(source: [u8]) -> Request {
 fn invalid(reason: Str) -> InvalidRequest { InvalidRequest { reason } }
 
 fn read_variables(entries: [VariableEntry]) -> Map<Text, Variable> {
+  claim if succeeds { has_distinct_ids(result) }
+
   var named = Map<Text, Variable>(), ids = Set<u64>()
   for entry in entries {
+    invariant has_distinct_ids(named)
+    invariant every _, variable in named { ids.has(u64(variable.id)) }
+
     name = entry.name
     if name.is_blank() { fail invalid("variable {entry.id} has no name") }
     if named.has(name) { fail invalid("two variables are named \"{name}\"") }
@@ -91,6 +99,12 @@ fn read_variables(entries: [VariableEntry]) -> Map<Text, Variable> {
   }
 
   named
+}
+
+spec fn has_distinct_ids(named: Map<Text, Variable>) -> Bool {
+  every name, variable in named {
+    every other_name, other in named { name == other_name or variable.id != other.id }
+  }
 }
 
 fn find_variable(named: Map<Text, Variable>, name: Str) -> Variable {

@@ -1,0 +1,102 @@
+// What an event report means, by the request and the setup that's in force. This is for claims.
+part of decode
+
+// The variables and the bare values of a report whose definition and link were accepted.
+spec fn layout(current: Setup, event: EventId, report: Item) -> (List<VariableId>, List<Item>)? {
+  :list([first, :list(values)]) = report else return none
+  id = ReportId(try protocol.id_in(first))
+  if not (try current.links.get(event)).has(id) { return none }
+  (try current.reports.get(id), values)
+}
+
+spec fn is_usable(wanted: Request, current: Setup, event: EventId, report: Item) -> Bool {
+  layout(current, event, report) is some((ids, values))
+    and ids.size == values.size
+    and every at, id in ids {
+      if wanted.variables.get(id) is some(variable) { is_one(values[at], variable.format) }
+    }
+}
+
+// Whether a usable report has this value at a position of this requested variable.
+spec fn gives(
+  wanted: Request,
+  current: Setup,
+  event: EventId,
+  report: Item,
+  variable: VariableId,
+  value: Value,
+) -> Bool {
+  is_usable(wanted, current, event, report)
+    and wanted.variables.has(variable)
+    and layout(current, event, report) is some((ids, values))
+    and any at, id in ids {
+      id == variable and values[at] is :values(_, [found]) and found == value
+    }
+}
+
+spec fn event_gives(
+  wanted: Request,
+  current: Setup,
+  event: Event,
+  variable: VariableId,
+  value: Value,
+) -> Bool {
+  opaque
+
+  event.contents is :list(reports)
+    and any report in reports { gives(wanted, current, event.id, report, variable, value) }
+}
+
+spec fn agrees_on(
+  wanted: Request,
+  current: Setup,
+  event: Event,
+  variable: VariableId,
+  value: Value,
+) -> Bool {
+  event_gives(wanted, current, event, variable, value) and every other: Value {
+    other == value or not event_gives(wanted, current, event, variable, other)
+  }
+}
+
+pub spec fn is_about(
+  wanted: Request,
+  current: Setup,
+  event: Event,
+  run: Text,
+  layer: i128,
+) -> Bool {
+  not run.is_blank()
+    and agrees_on(wanted, current, event, wanted.layer.id, :integer(layer))
+    and any name: Value {
+      agrees_on(wanted, current, event, wanted.run.id, name) and name.is_spelled(run)
+    }
+}
+
+pub spec fn measures(
+  wanted: Request,
+  current: Setup,
+  event: Event,
+  variable: VariableId,
+  value: Value,
+) -> Bool {
+  variable != wanted.run.id
+    and variable != wanted.layer.id
+    and agrees_on(wanted, current, event, variable, value)
+}
+
+// Whether one of its reports can't be used, or two of its values for one variable disagree.
+pub spec fn leaves_out(wanted: Request, current: Setup, event: Event) -> Bool {
+  (event.contents is :list(reports)
+      and any report in reports { not is_usable(wanted, current, event.id, report) })
+    or contradicts_itself(wanted, current, event)
+}
+
+spec fn contradicts_itself(wanted: Request, current: Setup, event: Event) -> Bool {
+  any variable: VariableId {
+    any value: Value {
+      event_gives(wanted, current, event, variable, value)
+        and not agrees_on(wanted, current, event, variable, value)
+    }
+  }
+}
