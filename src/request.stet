@@ -30,6 +30,11 @@ pub type Request {
 pub data InvalidRequest { reason: Text }
 
 pub fn Request.measurements(self) -> List<Variable> {
+  // Every variable but the run and the layer has a column.
+  claim every id, variable in @variables {
+    result.has(variable) == (id != @run.id and id != @layer.id)
+  }
+
   @variables.values().filter(variable => variable.id != @run.id and variable.id != @layer.id)
 }
 

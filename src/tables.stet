@@ -30,12 +30,28 @@ fn csv_table(runs: [Run], columns: [Variable]) -> Text {
   sheet.take_text()
 }
 
-fn headings(columns: [Variable]) -> List<Text> { ["layer"] + columns.map(heading) }
+fn headings(columns: [Variable]) -> List<Text> {
+  // Each column is headed by its variable's name.
+  claim result.size == columns.size + 1 and result[0] == "layer"
+  claim every at, column in columns { result[at + 1].starts_with(column.name) }
+
+  ["layer"] + columns.map(heading)
+}
 
 fn heading(column: Variable) -> Text {
   if column.unit is some(unit) { "{column.name} ({unit})" } else { column.name }
 }
 
 fn cells(row: Row, columns: [Variable], missing: Str) -> List<Text> {
+  // Each column has its own variable's value, or else the mark for a missing one.
+  claim result.size == columns.size + 1 and result[0] == "{row.layer}"
+  claim every at, column in columns {
+    if row.cells.get(column.id) is some(value) {
+      value.is_spelled(result[at + 1])
+    } else {
+      result[at + 1] == missing
+    }
+  }
+
   ["{row.layer}"] + columns.map(column => row.cells.get(column.id)?.text() else missing)
 }
