@@ -1,7 +1,7 @@
 // What each command makes of its inputs. Reading and printing are left to main.
 import ./conversation { Conversation, Unclear }
 import ./decode
-import ./layers { Layers }
+import ./layers { Entry, Layers }
 import ./plan
 import ./protocol
 import ./request { Request }
@@ -20,7 +20,13 @@ pub data Remark { severity: Severity, text: Text }
 pub data Outcome { output: Text = "", remarks: List<Remark> = [] }
 
 pub fn Outcome.exit_code(self) -> u8 {
+  claim (result != 0) == @has_trouble()
+
   @remarks.map(remark => remark.severity.exit_code).max() else 0
+}
+
+spec fn Outcome.has_trouble(self) -> Bool {
+  any remark in @remarks { remark.severity != :note }
 }
 
 fn Outcome.remark(edit self, severity: Severity, text: Str) {
@@ -66,12 +72,24 @@ pub fn write_plan(wanted: Request, log: Str) -> Outcome {
 
 // Writes a table of layers for each run. After an error, it has the layers from before that.
 pub fn write_layers(wanted: Request, log: Str, style: Style) -> Outcome {
+  // Whatever the log, each value in a table has its column's type, and is in that type's range.
+  claim before tables.write(runs, _, _) {
+    every entry: Entry {
+      if layers.shows(runs, entry) { decode.fits_column(wanted, entry.variable, entry.value) }
+    }
+  }
+
+  // A warning about any event shows in the exit code.
+  claim every gather(_, _, _, _) returned warnings { warnings.is_empty() or result.has_trouble() }
+
   var outcome = Outcome {}, gathered = Layers.new()
-  _ = replay(
-    log,
-    edit outcome,
-    (message, current) => gather(edit gathered, wanted, current, message),
-  )
+  _ = replay(log, edit outcome, (message, current) => {
+    invariant every entry: Entry {
+      if gathered.holds(entry) { decode.fits_column(wanted, entry.variable, entry.value) }
+    }
+
+    gather(edit gathered, wanted, current, message)
+  })
 
   runs = gathered.runs()
   columns = wanted.measurements()
@@ -91,8 +109,40 @@ pub fn write_layers(wanted: Request, log: Str, style: Style) -> Outcome {
   outcome
 }
 
+spec fn reports(wanted: Request, current: Setup, message: Message, entry: Entry) -> Bool {
+  protocol.event_in(message) is some(event)
+    and wanted.links.has(event.id)
+    and decode.is_about(wanted, current, event, entry.run, entry.layer)
+    and decode.measures(wanted, current, event, entry.variable, entry.value)
+}
+
 // Adds an event's measurements if it's a requested one, and returns the warnings about it.
 fn gather(edit gathered: Layers, wanted: Request, current: Setup, message: Message) -> List<Text> {
+  claim every entry: Entry {
+    gathered.holds(entry)
+      == ((old gathered).holds(entry) or reports(wanted, current, message, entry))
+  }
+
+  claim every entry: Entry {
+    if message.is_in_range() and reports(wanted, current, message, entry) {
+      decode.fits_column(wanted, entry.variable, entry.value)
+    }
+  }
+
+  // With no warning, the event wasn't requested, or else it has a place and nothing is left out.
+  claim if result.is_empty() {
+    protocol.event_in(message) is some(event)
+      and if wanted.links.has(event.id) {
+        not decode.leaves_out(wanted, current, event) and any run: Text {
+          any layer: i128 { decode.is_about(wanted, current, event, run, layer) }
+        }
+      }
+  }
+
+  proof if message.is_in_range() and protocol.event_in(message) is some(sent) {
+    decode.measurements_fit(wanted, current, sent)
+  }
+
   var warnings = List<Text>()
   sample = {
     event = protocol.read_event(message)

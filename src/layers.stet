@@ -11,7 +11,7 @@ pub data Run { name: Text, rows: List<Row> }
 pub type Layers { by_run: Map<Text, Map<i128, List<Cells>>> }
 
 // One value, and its place in the tables.
-pub spec data Entry { run: Text, layer: i128, variable: VariableId, value: Value }
+pub data Entry { run: Text, layer: i128, variable: VariableId, value: Value }
 
 pub spec fn Layers.holds(self, entry: Entry) -> Bool {
   @by_run.get(entry.run) is some(by_layer)

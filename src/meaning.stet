@@ -100,3 +100,46 @@ spec fn contradicts_itself(wanted: Request, current: Setup, event: Event) -> Boo
     }
   }
 }
+
+pub spec fn fits_column(wanted: Request, variable: VariableId, value: Value) -> Bool {
+  wanted.variables.get(variable) is some(column) and column.format.admits(value)
+}
+
+pub proof fn measurements_fit(wanted: Request, current: Setup, event: Event) {
+  require event.contents.is_in_range()
+  claim every variable: VariableId {
+    every value: Value {
+      if measures(wanted, current, event, variable, value) { fits_column(wanted, variable, value) }
+    }
+  }
+
+  if event.contents is :list(reports) {
+    prove every report in reports {
+      every variable: VariableId {
+        every value: Value {
+          if gives(wanted, current, event.id, report, variable, value) {
+            fits_column(wanted, variable, value)
+          }
+        }
+      }
+    } by {
+      report_fits(wanted, current, event.id, report)
+    }
+  }
+}
+
+proof fn report_fits(wanted: Request, current: Setup, event: EventId, report: Item) {
+  require report.is_in_range()
+  claim every variable: VariableId {
+    every value: Value {
+      if gives(wanted, current, event, report, variable, value) {
+        fits_column(wanted, variable, value)
+      }
+    }
+  }
+
+  if report is :list([_, contents]) and contents is :list(values) {
+    prove contents.is_in_range()
+    prove every item in values { item.is_in_range() }
+  }
+}

@@ -145,7 +145,14 @@ pub data Rejected { reason: Text }
 
 pub fn is_event(message: Message) -> Bool { message.stream == 6 and message.function == 11 }
 
+pub spec fn event_in(message: Message) -> Event? {
+  some(:list([_, event, contents])) = message.body else return none
+  Event { id: EventId(try id_in(event)), contents }
+}
+
 pub fn read_event(message: Message) -> Event {
+  claim if succeeds { event_in(message) == result } else { event_in(message) is none }
+
   body = message.body else fail Rejected { reason: "it has no body" }
   if body is :list([_, event, contents]) and read_id(event) is some(id) {
     return Event { id: EventId(id), contents }
