@@ -16,6 +16,12 @@ pub fn request_kind(message: Message) -> Kind? {
 
 // Returns none if the body doesn't have that request's layout.
 pub fn read_change(kind: Kind, body: Item?) -> Change? {
+  // It's read as the change that it spells out, entry for entry, whenever there is one.
+  claim if result is some(change) { asks_for(kind, body, change) }
+  claim every change: Change {
+    if asks_for(kind, body, change) { result is not none }
+  }
+
   some(:list([first, :list(entries)])) = body else return none
   match kind {
     :define => :define(try read_each(entries, read_definition))
@@ -27,7 +33,43 @@ pub fn read_change(kind: Kind, body: Item?) -> Change? {
   }
 }
 
+spec fn asks_for(kind: Kind, body: Item?, change: Change) -> Bool {
+  some(:list([first, :list(entries)])) = body else return false
+  match change {
+    :define(definitions) => kind.function == 33
+      and entries.size == definitions.size
+      and every at, entry in entries { spells_definition(entry, definitions[at]) }
+    :link(links) => kind.function == 35
+      and entries.size == links.size
+      and every at, entry in entries { spells_link(entry, links[at]) }
+    :enable(is_enabled, events) => kind.function == 37
+      and first is :values(:boolean, [:boolean(flag)])
+      and flag == is_enabled
+      and entries.size == events.size
+      and every at, entry in entries { id_in(entry) == u64(events[at]) }
+  }
+}
+
+spec fn spells_definition(item: Item, definition: Definition) -> Bool {
+  item is :list([report, :list(variables)])
+    and id_in(report) == u64(definition.report)
+    and variables.size == definition.variables.size
+    and every at, variable in variables { id_in(variable) == u64(definition.variables[at]) }
+}
+
+spec fn spells_link(item: Item, link: Link) -> Bool {
+  item is :list([event, :list(reports)])
+    and id_in(event) == u64(link.event)
+    and reports.size == link.reports.size
+    and every at, report in reports { id_in(report) == u64(link.reports[at]) }
+}
+
 fn read_definition(item: Item) -> Definition? {
+  claim if result is some(definition) { spells_definition(item, definition) }
+  claim every definition: Definition {
+    if spells_definition(item, definition) { result is not none }
+  }
+
   :list([report, :list(variables)]) = item else return none
   Definition {
     report: ReportId(try read_id(report)),
@@ -36,6 +78,11 @@ fn read_definition(item: Item) -> Definition? {
 }
 
 fn read_link(item: Item) -> Link? {
+  claim if result is some(link) { spells_link(item, link) }
+  claim every link: Link {
+    if spells_link(item, link) { result is not none }
+  }
+
   :list([event, :list(reports)]) = item else return none
   Link {
     event: EventId(try read_id(event)),
@@ -69,6 +116,13 @@ pub data IdFormats { message: Format, event: Format, report: Format, variable: F
 pub data IdTooLarge { id: u64, format: Format }
 
 pub fn write_change(change: Change, formats: IdFormats, transaction: u32) -> Message {
+  // The message asks for just that change, and for a reply with that number.
+  claim if succeeds {
+    request_kind(result) is some(sent) and asks_for(sent, result.body, change)
+  }
+
+  claim if succeeds { result.wants_reply and result.transaction == transaction }
+
   data_id = id_item(formats.message, 0)  // Only a multi-block inquiry gives this a meaning.
   (kind, first, entries): (Kind, Item, List<Item>) = match change {
     :define(definitions) =>
@@ -91,11 +145,15 @@ pub fn write_change(change: Change, formats: IdFormats, transaction: u32) -> Mes
 }
 
 fn definition_item(definition: Definition, formats: IdFormats) -> Item {
+  claim if succeeds { spells_definition(result, definition) }
+
   variables = definition.variables.map(variable => id_item(formats.variable, u64(variable)))
   :list([id_item(formats.report, u64(definition.report)), :list(variables)])
 }
 
 fn link_item(link: Link, formats: IdFormats) -> Item {
+  claim if succeeds { spells_link(result, link) }
+
   reports = link.reports.map(report => id_item(formats.report, u64(report)))
   :list([id_item(formats.event, u64(link.event)), :list(reports)])
 }
