@@ -223,6 +223,11 @@ pub fn Plan.notices(self, wanted: Request, current: Setup) -> List<Text> {
     }
   }
 
+  // It names each unlinked one too.
+  claim every event, former in current.former_links {
+    wanted.links.has(event) or result.has(unlinked_notice(event, former.reports))
+  }
+
   var notices = List<Text>()
   for event, reports in current.links {
     if wanted.links.has(event) { continue }
@@ -243,9 +248,13 @@ pub fn Plan.notices(self, wanted: Request, current: Setup) -> List<Text> {
         if not requested.has(report) { notices.push("event {event} gets back report {report}") }
       }
     } else {
-      notices.push("event {event} was unlinked from reports {former.reports}, and will stay so")
+      notices.push(unlinked_notice(event, former.reports))
     }
   }
 
   notices
+}
+
+fn unlinked_notice(event: EventId, reports: [ReportId]) -> Text {
+  "event {event} was unlinked from reports {reports}, and will stay so"
 }
