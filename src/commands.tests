@@ -1,6 +1,6 @@
 // Decodes drawn conversations, and compares the tables and remarks with those of a model. The model
 // shares no code with the decoder, and looks back through plain lists for all that it needs.
-import ./drawn_requests { EventNumber, Quantity, ReportNumber, Wish, request_for }
+import ./drawn_requests { EventNumber, Quantity, ReportNumber, Wish, Wishes, mended, request_for }
 import ./helpers { define, enable, link }
 
 // Events 500 and 501 each give a part of a layer's row, and event 502 isn't requested.
@@ -356,5 +356,53 @@ test "decoding matches the model for each fault in each report, after each kind 
         ])
       }
     }
+  }
+}
+
+// This goes through the text that the claims stop at, from one command's output to the other's
+// input.
+test "a written plan has the proved steps, and once it's accepted each event decodes" (
+  drawn: Wishes,
+  past: List<Order>,
+) {
+  wanted = request_for(drawn)
+  var model = Model {}
+  for order in past { model.ask(order, :accepts) }
+  var log = model.lines.join("\n") + "\n"
+
+  written = write_plan(wanted, log).output
+  log += written
+  var reader = sml.Reader.new(written), sent = List<Message>()
+  while reader.next() is some(message) { sent.push(message) }
+  proved = plan.make(wanted, helpers.setup_after(past.map(order => order.sml()))).steps()
+  expect sent.map(helpers.change) == proved.map(step => step.change)
+
+  for message in sent {
+    number = message.transaction else panic("a plan numbers its messages")
+    log += "S2F{message.function + 1} #{number} <B 0> .\n"
+  }
+
+  expect write_plan(wanted, log).output == ""
+
+  for event in 500..=502 {
+    wishes = mended(drawn).filter(wish => wish.events.has(event))
+    if wishes.is_empty() { continue }
+    reports = wishes.map(wish => {
+      values =
+        wish.quantities.map(held => if held == :run { "<A 'R'>" } else { "<{held.tag} {held.id}>" })
+      (Int(wish.report), values.join(" "))
+    })
+
+    requested = columns.filter(column => mended(drawn).any(wish => wish.quantities.has(column)))
+    cells = requested.map(column => if wishes.any(wish => wish.quantities.has(column)) {
+      "{column.id}"
+    } else {
+      ""
+    })
+
+    decoded = write_layers(wanted, log + helpers.event(event, reports), :csv)
+    expect decoded.output
+      == "run,layer,{requested.map(column => column.name).join(",")}\nR,1002,{cells.join(",")}\n"
+    expect decoded.exit_code() == if cells.has("") { 1 } else { 0 }
   }
 }

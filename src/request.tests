@@ -48,3 +48,11 @@ expect refusal(`"reports"`, `"id_types": {"event": "A"}, "reports"`)
 
 expect refusal("unit", "units").contains("units")
 expect refusal("2001", "-1").contains("variables[2].id")
+
+test "a request needs something to measure" {
+  keys = `{"name": "run", "id": 1, "type": "A"}, {"name": "layer", "id": 2, "type": "U2"}`
+  report = `{"id": 1, "variables": ["run", "layer"], "events": [5]}`
+  expect parse("\{\"variables\": [{keys}], \"reports\": [{report}]}") fails InvalidRequest {
+    reason: "there are no measurements",
+  }
+}
