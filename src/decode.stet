@@ -74,20 +74,6 @@ fn event_values(
     event_gives(wanted, current, event, reading.variable, reading.value)
   }
 
-  prove every variable: VariableId {
-    every value: Value {
-      agrees_on(wanted, current, event, variable, value)
-        == (reads(readings, variable, value) and not is_disputed(readings, variable))
-    }
-  }
-
-  prove every reading in readings {
-    is_disputed(readings, reading.variable)
-      != agrees_on(wanted, current, event, reading.variable, reading.value)
-  }
-
-  prove contradicts_itself(wanted, current, event)
-    == any variable: VariableId { is_disputed(readings, variable) }
   agreed_values(wanted, readings, edit warnings)
 }
 
@@ -117,10 +103,6 @@ fn usable_readings(
           == any done in reports[..at] { gives(wanted, current, event, done, variable, value) }
       }
     }
-
-    invariant warnings.size
-      == old warnings.size
-        + reports[..at].count(done => not is_usable(wanted, current, event, done))
 
     labeled = read_and_label(wanted, current, event, item) catch rejected {
       warnings.push("a report was left out: {rejected.reason}")

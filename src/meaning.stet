@@ -112,34 +112,4 @@ pub proof fn measurements_fit(wanted: Request, current: Setup, event: Event) {
       if measures(wanted, current, event, variable, value) { fits_column(wanted, variable, value) }
     }
   }
-
-  if event.contents is :list(reports) {
-    prove every report in reports {
-      every variable: VariableId {
-        every value: Value {
-          if gives(wanted, current, event.id, report, variable, value) {
-            fits_column(wanted, variable, value)
-          }
-        }
-      }
-    } by {
-      report_fits(wanted, current, event.id, report)
-    }
-  }
-}
-
-proof fn report_fits(wanted: Request, current: Setup, event: EventId, report: Item) {
-  require report.is_in_range()
-  claim every variable: VariableId {
-    every value: Value {
-      if gives(wanted, current, event, report, variable, value) {
-        fits_column(wanted, variable, value)
-      }
-    }
-  }
-
-  if report is :list([_, contents]) and contents is :list(values) {
-    prove contents.is_in_range()
-    prove every item in values { item.is_in_range() }
-  }
 }

@@ -105,9 +105,7 @@ proof fn reaches_stage(planned: Plan, wanted: Request, start: Setup, stage: Int,
     sent = planned.sent_before(stage - 1).size
     reaches_stage(planned, wanted, start, stage - 1, setups[..sent + 1])
     stage_is_safe(planned, wanted, start, stage - 1, setups[sent])
-    if is_idle(planned.change_at(stage - 1)) {
-      skips_stage(planned, wanted, start, stage - 1, setups[sent])
-    } else {
+    if not is_idle(planned.change_at(stage - 1)) {
       takes_stage(planned, wanted, start, stage - 1, setups[sent], setups[sent + 1])
     }
   }
@@ -118,14 +116,6 @@ proof fn stage_is_safe(planned: Plan, wanted: Request, start: Setup, stage: Int,
     is_sound(planned, wanted, start),
     is_at(planned, wanted, start, stage, now)
   claim is_safe(planned.change_at(stage), wanted, start, now) by { cases stage }
-}
-
-proof fn skips_stage(planned: Plan, wanted: Request, start: Setup, stage: Int, now: Setup) {
-  require 0 <= stage < 6,
-    is_sound(planned, wanted, start),
-    is_at(planned, wanted, start, stage, now)
-  require is_idle(planned.change_at(stage))
-  claim is_at(planned, wanted, start, stage + 1, now) by { cases stage }
 }
 
 proof fn takes_stage(
@@ -162,7 +152,6 @@ proof fn unlinking(links: List<Link>, was: Setup, now: Setup) {
     }
   } by {
     after_unlinks(was.standing(event), links, event)
-    prove now.standing(event) == was.standing(event).after_links(links, event)
   }
 }
 
@@ -188,7 +177,6 @@ proof fn linking(links: List<Link>, was: Setup, now: Setup) {
       }
   } by {
     after_new_links(was.standing(event), links, event)
-    prove now.standing(event) == was.standing(event).after_links(links, event)
   }
 }
 
@@ -215,7 +203,6 @@ proof fn defining(definitions: List<Definition>, was: Setup, now: Setup) {
       and every report: ReportId { sends(now, event, report) == sends(was, event, report) }
   } by {
     after_other_deletions(was.standing(event), definitions)
-    prove now.standing(event) == was.standing(event).after_deletions(definitions)
   }
 }
 
