@@ -1,5 +1,5 @@
 // What a plan does to a chamber that accepts its steps in turn. These claims are about the setups
-// that the chamber goes through, so they hold the steps' order to its purpose.
+// that the chamber goes through, so they're false if the steps come in a harmful order.
 part of plan
 
 // `setups` has the chamber's setup before each step, and then after the last one.
@@ -18,7 +18,6 @@ pub proof fn plan_is_safe_and_complete(
   claim keeps_the_rest(wanted, start, setups[steps.size])
 
   prove is_sound(planned, wanted, start)
-  prove [0, 1, 2, 3, 4, 5] == range_list(0, 6)
   prove steps.map(step => step.change) == planned.sent_before(6) by {
     unfold planned.sent_before(6) 7
   }
