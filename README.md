@@ -106,28 +106,64 @@ comments are `//` or `/* */`. Only S2F33 to S2F38, S2F0 and S6F11 are used, and 
 
 ## What's checked
 
-Proved:
-- The accepted definitions change only at a reply of `<B 0>` that has the kind and number of a
-  waiting request. What they change to is only tested.
-- A plan deletes or defines only the requested reports that differ from the request, and defines
-  each of those as requested.
-- A plan unlinks every event of such a report, and disables it if it's enabled. It gives each back
-  all of its reports, and enables whatever it disabled. No step deletes every report or switches
-  every event. Putting the steps in order and writing them as messages are only tested.
-- A plan gives a requested event that was left unlinked its former reports, except deleted ones that
-  the request doesn't list. Each report that it links is requested, or is one that the event has, or
-  had and that hasn't been deleted since. Finding what an event had and what was deleted, the
-  reports' order and the notes about them are only tested.
-- A plan's notes name each disabled event outside the request that's linked to a requested report.
-  Printing each just once, and the note about an unlinked event, are only tested.
-- A report is used exactly when its definition and link were accepted, its count is right, and each
-  requested variable has one value of its type. Each value gets the name for its position. Reading
-  the report from text and printing its values are only tested.
-- Adding measurements to a layer records them all and overwrites none. Finding that layer is only
-  tested.
+`stet prove --list-claims` lists the claims behind this.
 
-Also tested, against models on generated input: a strict chamber accepts every plan and ends up as
-requested. However often plans for one request are cut short, its events end up with the reports
-that one whole plan gives them, and another event that's left disabled or unlinked gets a note.
-Tables follow the last accepted definition. A script decodes 200,000 layers (27 MB), which takes
-under a second and about 180 MB.
+### Proved
+
+**Replies** ([conversation.stet](src/conversation.stet), [effects.stet](src/effects.stet))
+- A request waits until a reply or an abort with its number comes. The setup changes only at a reply
+  of `<B 0>` to a waiting request. Such a reply always takes effect, unless the request can't be
+  read or another could be meant, and then it's an error.
+- The change is the one that the request's items spell out. A definition replaces just its own
+  report. A deletion takes the report from every event, and marks it as deleted among an unlinked
+  event's former reports. An unlink remembers the event's reports in order. A link forgets those,
+  adds its own and disables the event. An enable switches just its events. Nothing else changes.
+- These are the rules as this program reads the standard. Nothing checks that a real chamber follows
+  them, and the proofs about plans rest on them.
+
+**Plans,** for any request and any setup ([plan.stet](src/plan.stet),
+[plan_effects.stet](src/plan_effects.stet))
+- The steps are in the order disable, unlink, delete, define, link and enable, and each one's
+  message asks for just that step. No step deletes every report or switches every event.
+- While the chamber accepts them in turn, a report is deleted or defined only if it differs from the
+  request, no event has it any more, and the events that had it are disabled. An event is linked
+  only to requested reports that are defined by then, or to others that it had and that weren't
+  deleted.
+- Once it has accepted them all, each requested report is defined as requested, and each requested
+  event is enabled and linked to all of its requested reports. Every earlier link is still there. No
+  other report is redefined or deleted, and no other event ends up turned on or off.
+- A requested event that was left unlinked gets its former reports back, except deleted ones that
+  the request doesn't list.
+- The notes name each event outside the request that's unlinked, or is disabled and linked to a
+  requested report.
+
+**Decoding** ([meaning.stet](src/meaning.stet), [commands.stet](src/commands.stet))
+- Whatever the conversation's text, each measurement that's handed over for printing has its
+  column's type and is in that type's range. Text is ASCII, and a float is finite.
+- A report is used exactly when its definition and link are in force, its count is right, and each
+  requested variable has one value of its type. Each value gets the name for its position.
+- A requested event adds just the measurements that its usable reports agree on, under the run and
+  the layer that they agree on. No other value is added, overwritten or lost, and the rows have just
+  those values. A row's cells have each value under its own variable's heading.
+- If a requested event is left out, or one of its reports or disputed variables is, there's a
+  warning, and the exit code that's worked out isn't 0.
+
+### Only tested
+
+- Reading the request's JSON, and reading and writing SML, apart from the values' ranges. That
+  includes which number some digits stand for, and refusing a float that's too small for its type.
+- The loops that join the proved parts: passing on each message in order, with the setup that's in
+  force, stopping at an error, and writing out every step and every row.
+- That plans for one request end as one whole plan would, however often they're cut short, and that
+  another event which they left stopped gets a note. The proofs are about one plan at a time.
+- The order of the reports in a plan's links, that no step repeats an id, the transaction numbers,
+  and the other notes.
+- Which of a layer's rows a value goes in, the order of runs and layers, and the warnings about an
+  extra row, an empty cell or a missing reply.
+- The wording of notes and warnings, the layout of the text and the CSV, printing and exiting.
+
+Most of those are tested against models, on generated input. A strict chamber takes the plans for
+drawn requests and drawn setups, cut short at every step. A plain decoder gives the same tables and
+warnings for drawn conversations, which have unlinks, deletions, refusals, late replies, three
+events, two runs, repeated layers and damaged reports. A script decodes 200,000 layers (27 MB),
+which takes under a second and about 180 MB.
