@@ -48,6 +48,13 @@ test "a linked report whose definition was never seen is replaced" {
   ])
 }
 
+test "a report whose definition was never seen is deleted once, however its plan is cut short" {
+  unlinked = [link("500: 11"), link("500:")]
+  rest = [define(both_reports), link("500: 11 10"), enable(true, "500")]
+  expect planned(unlinked) == changes([define("11:")] + rest)
+  expect planned(unlinked + [define(each("11:", ""))]) == changes(rest)
+}
+
 // A model of the strictest chamber, which shares no code with Setup. It expects never to be asked
 // to delete a linked report, to redefine or relink without clearing, or to relink an enabled event.
 data StrictChamber {
