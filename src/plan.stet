@@ -29,6 +29,15 @@ pub fn make(wanted: Request, current: Setup) -> Plan {
     }
   }
 
+  // A link shows that it was there too, even if its definition wasn't seen or it's been unlinked.
+  claim every event: EventId {
+    every report: ReportId {
+      if differs(wanted, current, report) and survives(current, event, report) {
+        result.delete.has(report)
+      }
+    }
+  }
+
   // Every event that such a report is linked to is unlinked, whoever linked it.
   claim every event, reports in current.links {
     every report in reports {
