@@ -24,6 +24,8 @@ Planning:
 - A report matches only if it has the same variables in the same order. The order of an event's
   reports doesn't matter.
 - Reports outside the request are never deleted, and stay linked, even to a requested event.
+- A requested report that an event has, or had when it was left unlinked, is deleted before it's
+  defined, even if the conversation lacks its old definition.
 - An event that lost its reports because they were deleted, with no unlink, gets none of them back.
   Unlinking an event that has no reports changes nothing.
 - An event is unlinked as a whole, so a matching report on it is unlinked and linked again.

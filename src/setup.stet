@@ -52,8 +52,13 @@ pub fn Setup.linked_to(self, event: EventId) -> List<ReportId> {
 }
 
 // An accepted link shows that a report exists, even if its definition came before the conversation.
+// An unlink leaves it defined.
 pub fn Setup.has_report(self, report: ReportId) -> Bool {
-  @reports.has(report) or @links.any((_, reports) => reports.has(report))
+  @reports.has(report)
+    or @links.any((_, reports) => reports.has(report))
+    or @former_links.any(
+      (_, former) => former.reports.has(report) and not former.deleted.has(report)
+    )
 }
 
 // Makes a change that the chamber accepted. Whether it should have is for the chamber to say.
