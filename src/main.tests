@@ -186,6 +186,33 @@ test "every plan names an event that a refused enable left disabled" with scenar
   })
 }
 
+test "an event that a plan left disabled is named even once it shares no report" with scenarios {
+  log = accepted([
+    define("10: 1001 1002, 11: 2001 2002, 77: 3001"),
+    link("500: 10 11, 600: 11 77"),
+    enable(true, "500 600"),
+    enable(false, "500 600"),
+  ]) + answered(link("500:, 600:"), 1)
+  notes: List<Text> = [
+    "the S2F35 on line 5 was refused: not enough space (code 1)",
+    "event 600 is disabled, and will stay so",
+  ]
+  with_tool(() => {
+    expect_plan(
+      log + accepted([define("11:")]),
+      [link("500:"), define(new_report), link("500: 10 11"), enable(true, "500")],
+      notes,
+    )
+
+    write_file("request.json", example_request.replace(`"id": 11`, `"id": 12`))
+    expect_plan(
+      log,
+      [link("500:"), define("12: 2001 2002 2003"), link("500: 10 11 12"), enable(true, "500")],
+      notes,
+    )
+  })
+}
+
 test "ids are written in the request's types, and never cut down to fit" with scenarios {
   with_tool(() => {
     types = `"id_types": {"data": "I1", "event": "U2", "report": "U1", "variable": "I8"}, "reports"`
