@@ -273,6 +273,37 @@ test "plans for a drawn request reach it, and lose or hide nothing when they're 
   }
 }
 
+// A plan that's cut short, and a report that someone deletes before the next one.
+data Attempt { wishes: Wishes, accepted: StepCount, deleted: ReportNumber? }
+
+test "a stopped event is restarted or named, however the request and the reports change" (
+  contents: [Contents; 3],
+  events: [EventState; 3],
+  attempts: [Attempt; 4],
+) {
+  var chamber = StrictChamber {}, current = Setup.new(), once_enabled = Set<EventId>()
+  send(fixed_history(contents, events), edit chamber, edit current)
+  for attempt in attempts {
+    once_enabled.extend(chamber.enabled)
+    wanted = request_for(attempt.wishes)
+    next = make(wanted, current)
+    notices = next.notices(wanted, current).filter(notice => notice.ends_with("stay so"))
+    for event in once_enabled {
+      if chamber.enabled.has(event) or next.enable.has(event) {
+        expect not notices.has("event {event} is disabled, and will stay so")
+      } else {
+        expect notices.count(notice => notice.starts_with("event {event} ")) == 1
+      }
+    }
+
+    send_plan(wanted, attempt.accepted, edit chamber, edit current)
+    report = ReportId(u64(attempt.deleted else continue))
+    chamber.reports.retain(had => had.report != report)
+    chamber.links.retain(((_, linked)) => linked != report)
+    current.apply(:define([Definition { report, variables: [] }]))
+  }
+}
+
 // What anyone may have done to event 501 and the reports. A model reads these without a Setup.
 type Happening = link(ReportNumber) | unlink | delete(ReportNumber) | delete_all | define_all
 
