@@ -1,10 +1,10 @@
 # Notes
 
 ## Open questions for the owner
-- **Should a disabled event get a note when none of its reports is requested?** It gets none, since
-  it looks like any event that someone turned off. That leaves a gap in rule 9: a plan disables an
-  event and is cut short, and before the next plan, the report that they shared is taken out of the
-  request or deleted by hand. Closing the gap would take a note for every event that was turned off.
+- **Is a note about an event that was turned off on purpose acceptable?** The conversation can't
+  show who disabled an event, so rule 9 takes a note for each one that was enabled and then disabled
+  by its id. Naming only those with a requested report is quieter, but misses an event once the
+  request changes or that report is deleted.
 
 ## Rules that must always hold
 1. A definition takes effect only when the chamber accepts it.

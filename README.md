@@ -38,8 +38,8 @@ that to the conversation. If the request lists the report for another event, onl
 A later plan never restores one that was left unlinked or disabled, since someone may have meant
 that. Every plan, even one with no steps, has a note for each that's unlinked, and for each disabled
 one that's linked to a requested report, such as `note: event 600 is disabled, and will stay so`.
-So if you change the request's reports after a refusal, plan once with the old request first, to see
-which events were left disabled. Notes don't change the exit code.
+An event that was enabled and then disabled by its id gets that note whatever its reports are, since
+a plan for another request may have done it. Notes don't change the exit code.
 
 ## Decoding
 
@@ -117,7 +117,8 @@ comments are `//` or `/* */`. Only S2F33 to S2F38, S2F0 and S6F11 are used, and 
 - The change is the one that the request's items spell out. A definition replaces just its own
   report. A deletion takes the report from every event, and marks it as deleted among an unlinked
   event's former reports. An unlink remembers the event's reports in order. A link forgets those,
-  adds its own and disables the event. An enable switches just its events. Nothing else changes.
+  adds its own and disables the event. An enable switches just its events, and records those that it
+  stops by name. Nothing else changes.
 - These are the rules as this program reads the standard. Nothing checks that a real chamber follows
   them, and the proofs about plans rest on them.
 
@@ -135,7 +136,8 @@ comments are `//` or `/* */`. Only S2F33 to S2F38, S2F0 and S6F11 are used, and 
 - A requested event that was left unlinked gets its former reports back, except deleted ones that
   the request doesn't list.
 - The notes name each event outside the request that's unlinked, or is disabled and linked to a
-  requested report.
+  requested report. Wherever a plan is cut short, the events that it disabled stay on record until
+  they're enabled, and the notes name each of those that's outside the request.
 
 **Decoding** ([meaning.stet](src/meaning.stet), [commands.stet](src/commands.stet))
 - Whatever the conversation's text, each measurement that's handed over for printing has its

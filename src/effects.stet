@@ -33,7 +33,7 @@ spec fn FormerLink.surviving(self) -> [ReportId] {
 }
 
 spec fn are_all_deleted(was: Setup, now: Setup) -> Bool {
-  now.reports.is_empty() and every event: EventId {
+  now.reports.is_empty() and identical(now.stopped, was.stopped) and every event: EventId {
     now.standing(event) == Standing { ..was.standing(event), reports: [], surviving: [] }
   }
 }
@@ -47,6 +47,7 @@ spec fn are_defined(definitions: [Definition], was: Setup, now: Setup) -> Bool {
       some(entry) => now.reports.get(report) == entry.variables
     }
   }
+    and identical(now.stopped, was.stopped)
     and every event: EventId {
       now.standing(event) == was.standing(event).after_deletions(definitions)
     }
@@ -67,9 +68,11 @@ spec fn Standing.without(self, deleted: ReportId) -> Standing {
 }
 
 spec fn are_linked(links: [Link], was: Setup, now: Setup) -> Bool {
-  identical(now.reports, was.reports) and every event: EventId {
-    now.standing(event) == was.standing(event).after_links(links, event)
-  }
+  identical(now.reports, was.reports)
+    and identical(now.stopped, was.stopped)
+    and every event: EventId {
+      now.standing(event) == was.standing(event).after_links(links, event)
+    }
 }
 
 pub spec fn Standing.after_links(self, links: [Link], event: EventId) -> Standing {
@@ -110,5 +113,13 @@ spec fn are_switched(is_enabled: Bool, events: [EventId], was: Setup, now: Setup
     and every event: EventId {
       is_named = events.is_empty() or events.has(event)
       now.is_enabled(event) == if is_named { is_enabled } else { was.is_enabled(event) }
+    }
+    and every event: EventId {
+      now.stopped.has(event)
+        == if is_enabled {
+          was.stopped.has(event) and not (events.is_empty() or events.has(event))
+        } else {
+          was.stopped.has(event) or (was.is_enabled(event) and events.has(event))
+        }
     }
 }

@@ -237,6 +237,13 @@ pub fn Plan.notices(self, wanted: Request, current: Setup) -> List<Text> {
     wanted.links.has(event) or result.has(unlinked_notice(event, former.reports))
   }
 
+  // An event that a plan may have disabled gets one of those notes, whatever its reports are now.
+  claim every event in current.stopped {
+    wanted.links.has(event)
+      or current.former_links.has(event)
+      or result.has("event {event} is disabled, and will stay so")
+  }
+
   var notices = List<Text>()
   for event, reports in current.links {
     if wanted.links.has(event) { continue }
@@ -245,11 +252,11 @@ pub fn Plan.notices(self, wanted: Request, current: Setup) -> List<Text> {
         notices.push("event {event} also sends report {report}, which will change")
       }
     }
-
-    if not current.is_enabled(event) and reports.any(report => wanted.reports.has(report)) {
-      notices.push("event {event} is disabled, and will stay so")
-    }
   }
+
+  disabled = left_disabled(wanted, current)
+  for event in disabled { notices.push("event {event} is disabled, and will stay so") }
+  prove every event in disabled { notices.has("event {event} is disabled, and will stay so") }
 
   for event, former in current.former_links {
     if wanted.links.get(event) is some(requested) {
@@ -261,7 +268,27 @@ pub fn Plan.notices(self, wanted: Request, current: Setup) -> List<Text> {
     }
   }
 
+  prove every event in disabled { notices.has("event {event} is disabled, and will stay so") }
   notices
+}
+
+// The disabled events outside the request that are worth a note. An unlinked one has its own.
+fn left_disabled(wanted: Request, current: Setup) -> Set<EventId> {
+  claim every event: EventId {
+    shares = any report in current.linked_to(event) { wanted.reports.has(report) }
+    result.has(event)
+      == (not wanted.links.has(event)
+        and not current.former_links.has(event)
+        and (current.stopped.has(event) or (shares and not current.is_enabled(event))))
+  }
+
+  sharing = current.links.keys().filter(event => {
+    not current.is_enabled(event) and current.links[event].any(report => wanted.reports.has(report))
+  })
+
+  Set.of(sharing)
+    .union(current.stopped)
+    .filter(event => not wanted.links.has(event) and not current.former_links.has(event))
 }
 
 fn unlinked_notice(event: EventId, reports: [ReportId]) -> Text {

@@ -17,6 +17,9 @@ pub proof fn plan_is_safe_and_complete(
   claim fulfills(wanted, setups[steps.size])
   claim keeps_the_rest(wanted, start, setups[steps.size])
 
+  // Wherever it's cut short, the events that it has disabled are on record for later plans' notes.
+  claim every at, _ in steps { records_stops(start, setups[at]) }
+
   prove is_sound(planned, wanted, start)
   prove steps.map(step => step.change) == planned.sent_before(6) by {
     unfold planned.sent_before(6) 7
@@ -89,4 +92,10 @@ spec fn keeps_the_rest(wanted: Request, start: Setup, now: Setup) -> Bool {
     and every event: EventId {
       wanted.links.has(event) or now.is_enabled(event) == start.is_enabled(event)
     }
+}
+
+spec fn records_stops(start: Setup, now: Setup) -> Bool {
+  every event: EventId {
+    if start.is_enabled(event) and not now.is_enabled(event) { now.stopped.has(event) }
+  }
 }

@@ -30,6 +30,8 @@ pub type Setup {
   pub readonly reports: Map<ReportId, List<VariableId>> = Map(),
   pub readonly links: Map<EventId, List<ReportId>> = Map(),
   pub readonly former_links: Map<EventId, FormerLink> = Map(),  // Of events left unlinked.
+  // The events that were disabled by name while they were enabled, and haven't been enabled since.
+  pub readonly stopped: Set<EventId> = Set(),
   enabled: Map<EventId, Bool> = Map(),
   are_others_enabled: Bool = false,
 }
@@ -91,6 +93,12 @@ fn Setup.delete_all(edit self) {
 
 fn Setup.enable(edit self, is_enabled: Bool, events: [EventId]) {
   claim are_switched(is_enabled, events, old self, self)
+
+  if is_enabled {
+    @stopped.retain(event => not events.is_empty() and not events.has(event))
+  } else {
+    @stopped.extend(events.filter(event => @is_enabled(event)))
+  }
 
   if events.is_empty() {
     @enabled.clear()

@@ -90,6 +90,7 @@ spec fn is_at(planned: Plan, wanted: Request, start: Setup, stage: Int, now: Set
             or (stage >= 5 and adds(planned.link, event, report)))
       }
     }
+    and records_stops(start, now)
 }
 
 proof fn reaches_stage(planned: Plan, wanted: Request, start: Setup, stage: Int, setups: [Setup]) {
@@ -98,7 +99,7 @@ proof fn reaches_stage(planned: Plan, wanted: Request, start: Setup, stage: Int,
   decreases stage
   claim is_at(planned, wanted, start, stage, setups[setups.size - 1])
   claim every at, change in planned.sent_before(stage) {
-    is_safe(change, wanted, start, setups[at])
+    is_safe(change, wanted, start, setups[at]) and records_stops(start, setups[at])
   }
 
   if stage > 0 {
