@@ -316,6 +316,21 @@ test "an event with no run isn't put in the one before it" with scenarios {
   })
 }
 
+test "a comment that ends in a carriage return hides no later layer" with scenarios {
+  log = subscription() + layer_event("R", 1) + "// shift change\n" + layer_event("R", 2)
+  with_tool(() => {
+    expect decode_csv(log.replace("\n", "\r"))
+      == CommandResult { stdout: csv_heading + "R,1,1,2,3\nR,2,1,2,3\n" }
+  })
+}
+
+test "a comment right after a value isn't a part of it" with scenarios {
+  log = subscription() + layer_event("R", 1, "<F4 1/* C */> <F4 2// Pa\n> <F4 3>")
+  with_tool(() => {
+    expect decode_csv(log) == CommandResult { stdout: csv_heading + "R,1,1,2,3\n" }
+  })
+}
+
 test "nothing is decoded once the definitions are in doubt" with scenarios {
   log = subscription() + layer_event("R", 1) + "S2F34 <B 0>." + layer_event("R", 2)
   with_tool(() => {
