@@ -66,3 +66,50 @@ test "what's written reads back the same" (
   sent = Message { stream, function, wants_reply, transaction, body: body?.item() }
   expect message(write(sent)) == sent
 }
+
+table Gap    | text: Str {
+  space      | " "
+  line_end   | "\r"
+  block      | "/* > \" // \n S1F1 . */"
+  empty      | "/**/"
+  line       | "// > ' /* S1F1 .\n"
+  line_cr    | "// 5° >\r"
+  line_cr_lf | "//\r\n"
+}
+
+fn messages(text: Str) -> List<Message> {
+  var reader = Reader.new(text), found = List<Message>()
+  while reader.next() is some(next) { found.push(next) }
+  found
+}
+
+test "any gaps and comments may come between any two tokens" (
+  bodies: [Sample; 2],
+  gaps: [(Gap, Gap?); 5],
+) {
+  sent = bodies.map(body => Message {
+    stream: 6,
+    function: 11,
+    wants_reply: true,
+    transaction: 7,
+    body: body.item(),
+  })
+
+  var text = "", count = 0
+  for at, piece in sent.map(write).join("").split('"').list() {
+    if at % 2 == 1 {
+      text += "\"{piece}\""
+      continue
+    }
+
+    var spaced: Text = piece
+    for mark in ["<", ">", "[", "]", "#"] { spaced = spaced.replace(mark, " {mark} ") }
+    for token in spaced.words() {
+      (first, second) = gaps[count % gaps.size]
+      text += "{token}{first.text}{second?.text else ""}"
+      count += 1
+    }
+  }
+
+  expect messages(text) == sent
+}
