@@ -32,6 +32,10 @@ Planning:
 - An event outside the request that sends a replaced report gets the new definition, with a note.
 - Linking an event is taken to disable it, as the standard says.
 
+Reading:
+- A comment may start anywhere outside quotes, even right after a value. A `//` one ends at a CR or
+  an LF, though line numbers only count LFs.
+
 Replies:
 - A request with no reply changes nothing, and gets a warning. If you know that the chamber never
   took it, an `S2F0` with its number closes it.

@@ -20,8 +20,9 @@ pub spec fn Message.is_in_range(self) -> Bool { @body?.is_in_range() else true }
 // makes its own item :malformed, so that one bad reading doesn't hide the rest of a log.
 pub data SyntaxError { line: Int, reason: Text }
 
-const word_bytes = ascii_set_where(c => c > ' ' and c is not '<' | '>' | '[' | '"' | '\'')
+const word_bytes = ascii_set_where(c => c > ' ' and c is not '<' | '>' | '[' | '"' | '\'' | '/')
 const name_bytes = ascii_set_where(c => c is 'a'..='z' | 'A'..='Z' | '0'..='9')
+const line_ends = ascii_set("\r\n")
 
 pub type Reader {
   input: scan.Scanner,
@@ -30,7 +31,7 @@ pub type Reader {
 }
 
 pub fn Reader.new(text: Str) -> Reader {
-  comments = scan.Comments { line: "//", open: "/*", close: "*/" }
+  comments = scan.Comments { open: "/*", close: "*/" }
   Reader { input: scan.new(text.trim_prefix("\u{feff}"), comments) }
 }
 
@@ -39,7 +40,7 @@ pub fn Reader.next(edit self) -> Message? {
   // Whatever the text, no value is read that's outside its type's range.
   claim if succeeds and result is some(message) { message.is_in_range() }
 
-  _ = try @input.skip_to_token()
+  _ = try skip_gap(edit @input)
   @line += @input.text_since(@start).count("\n")
   @start = @input.offset()
   parse_message(edit @input) catch failure {
@@ -50,19 +51,50 @@ pub fn Reader.next(edit self) -> Message? {
   }
 }
 
+// Skips spaces and comments, and returns the next byte. The scanner isn't told of line comments,
+// since it would run one on past a lone CR, and hide the messages after it.
+fn skip_gap(edit input: scan.Scanner) -> u8? {
+  loop {
+    next = try input.skip_to_token()
+    if not input.eat("//") { return next }
+    _ = input.eat_until_one_of(line_ends)
+  }
+}
+
+fn eat_mark(edit input: scan.Scanner, mark: Str) -> Bool {
+  _ = skip_gap(edit input)
+  input.eat(mark)
+}
+
+fn eat_name(edit input: scan.Scanner) -> Str {
+  _ = skip_gap(edit input)
+  input.eat_while(name_bytes)
+}
+
+// Reads an unquoted value. A slash is a part of it, as in N/A, unless it starts a comment.
+fn eat_word(edit input: scan.Scanner) -> Str {
+  start = input.offset()
+  loop {
+    input.skip_while(word_bytes)
+    is_at_comment = input.rest.starts_with("//") or input.rest.starts_with("/*")
+    if is_at_comment or not input.eat("/") { return input.text_since(start) }
+  }
+}
+
 fn parse_message(edit input: scan.Scanner) -> Message {
   claim if succeeds { result.is_in_range() }
 
-  (stream, function) = parse_name(input.eat_word(name_bytes).upper_ascii())
+  (stream, function) = parse_name(eat_name(edit input).upper_ascii())
     else fail input.error("expected a message, such as S6F11")
+  _ = skip_gap(edit input)
   var message = Message { stream, function, wants_reply: input.eat_keyword("W", name_bytes) }
-  if input.eat_token("#") {
-    message.transaction = parse_transaction(input.eat_word(name_bytes))
+  if eat_mark(edit input, "#") {
+    message.transaction = parse_transaction(eat_name(edit input))
       else fail input.error("expected a transaction number from 0 to 4294967295")
   }
 
-  if input.skip_to_token() == '<' { message.body = parse_item(edit input) }
-  if not input.eat_token(".") { fail input.error("expected a . to end the message") }
+  if skip_gap(edit input) == '<' { message.body = parse_item(edit input) }
+  if not eat_mark(edit input, ".") { fail input.error("expected a . to end the message") }
   message
 }
 
@@ -77,19 +109,20 @@ fn parse_item(edit input: scan.Scanner) -> Item {
   max_depth 1000  // This only protects the stack. Real messages nest a few levels.
   claim if succeeds { result.is_in_range() }
 
-  if not input.eat_token("<") { fail input.error("expected < or >") }
-  tag = input.eat_word(name_bytes)
+  if not eat_mark(edit input, "<") { fail input.error("expected < or >") }
+  tag = eat_name(edit input)
   count = parse_count(edit input)
   if not tag.equals_no_case_ascii("L") { return values_item(tag, count, parse_tokens(edit input)) }
 
   var children = List<Item>()
-  while not input.eat_token(">") { children.push(parse_item(edit input)) }
+  while not eat_mark(edit input, ">") { children.push(parse_item(edit input)) }
   miscounted(tag, count, children.size) else :list(children)
 }
 
 fn parse_count(edit input: scan.Scanner) -> Int? {
-  if not input.eat_token("[") { return none }
-  count = input.eat_word(name_bytes).parse_digits(10) else fail input.error("expected a count")
+  if not eat_mark(edit input, "[") { return none }
+  count = eat_name(edit input).parse_digits(10) else fail input.error("expected a count")
+  _ = skip_gap(edit input)
   input.expect_token("]")
   count
 }
@@ -99,13 +132,13 @@ type Token = word(Text) | quoted(Text)
 // Reads up to and including the > that closes an item. SML's strings have no escapes.
 fn parse_tokens(edit input: scan.Scanner) -> List<Token> {
   var tokens = List<Token>()
-  while not input.eat_token(">") {
+  while not eat_mark(edit input, ">") {
     if input.eat("\"") {
       tokens.push(parse_quoted(edit input, "\""))
     } else if input.eat("'") {
       tokens.push(parse_quoted(edit input, "'"))
     } else {
-      word = input.eat_word(word_bytes)
+      word = eat_word(edit input)
       if word.is_empty() { fail input.error("expected a value or >") }
       tokens.push(:word(word))
     }

@@ -20,6 +20,7 @@ test item {
   `<F4 [1] 1 2>`            => :malformed("an item marked F4 [1] that holds 2")
   `<A [1] "ab">`            => :malformed("an item marked A [1] that holds 2")
   `<L <U1 256>>`            => :list([:malformed("256, which U1 can't hold")])
+  `<F4 N/A>`                => :malformed("N/A, which F4 can't hold")
   `<F4 "1.5">`              => :malformed("a string that F4 can't hold")
   `<A "5°">`                => :malformed("a string that A can't hold")
   `<J "x">`                 => :malformed(`an item of the unknown type "J"`)
@@ -28,6 +29,7 @@ test item {
 test "broken structure is refused, with its line" {
   text = each(
     "hello",
+    "/* S1F1 .",
     "S1F256 .",
     "S1F1",
     "S1F1 #x .",
