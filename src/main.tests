@@ -294,6 +294,14 @@ test "repeats and other traffic are harmless, and a run's name can't be a formul
   })
 }
 
+test "a signed float with a bare point stays a number in CSV" with scenarios {
+  log = subscription() + layer_event("R", 1, "<F4 -5.E+01> <F4 +2.e-3> <F4 1.E2>")
+  with_tool(() => {
+    expect decode_csv(log)
+      == CommandResult { stdout: csv_heading + `"R","1","-5E+01","+2e-3","1.E2"` + "\n" }
+  })
+}
+
 test "a layer that's reported with other values keeps both" with scenarios {
   log = subscription() + layer_event("R", 1) + layer_event("R", 1, "<F4 1> <F4 2> <F4 4>")
   with_tool(() => {
