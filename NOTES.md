@@ -55,3 +55,4 @@ Decoding:
 - Runs are in the order of their first event, and layers in numerical order. A layer that no usable
   event names has no row.
 - In CSV, a missing value is an empty cell, and text that a spreadsheet would run gets a `'` first.
+  A signed float loses a bare point before its exponent there, so -5.E+01 is written as -5E+01.

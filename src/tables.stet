@@ -24,10 +24,22 @@ fn csv_table(runs: [Run], columns: [Variable]) -> Text {
   var sheet = csv.Writer.for_people(',', line_ending: :lf)
   sheet.write_row(["run"] + headings(columns))
   for run in runs {
-    for row in run.rows { sheet.write_row([run.name] + cells(row, columns, "")) }
+    for row in run.rows { sheet.write_row([run.name] + csv_cells(row, columns)) }
   }
 
   sheet.take_text()
+}
+
+// The CSV writer would mark -5.E+01 as text, in case it's a formula. It knows -5E+01 as a number.
+fn csv_cells(row: Row, columns: [Variable]) -> List<Text> {
+  var written = cells(row, columns, "")
+  for at, column in columns {
+    if row.cells.get(column.id) is some(:float(word)) and word.get(0) is some('+' | '-') {
+      written[at + 1] = word.replace(".e", "e").replace(".E", "E")
+    }
+  }
+
+  written
 }
 
 fn headings(columns: [Variable]) -> List<Text> {
