@@ -114,6 +114,8 @@ comments are `//` or `/* */`. Only S2F33 to S2F38, S2F0 and S6F11 are used, and 
 - A request waits until a reply or an abort with its number comes. The setup changes only at a reply
   of `<B 0>` to a waiting request. Such a reply always takes effect, unless the request can't be
   read or another could be meant, and then it's an error.
+- Other streams and functions never stop the reading. Nor does a refusal or an abort that can only
+  be of one request, and that request is handed on for a note.
 - The change is the one that the request's items spell out. A definition replaces just its own
   report. A deletion takes the report from every event, and marks it as deleted among an unlinked
   event's former reports. An unlink remembers the event's reports in order. A link forgets those,
@@ -133,6 +135,8 @@ comments are `//` or `/* */`. Only S2F33 to S2F38, S2F0 and S6F11 are used, and 
 - Once it has accepted them all, each requested report is defined as requested, and each requested
   event is enabled and linked to all of its requested reports. Every earlier link is still there. No
   other report is redefined or deleted, and no other event ends up turned on or off.
+- No event is linked to a report that it didn't have, unless the request lists it for that event. An
+  event that has all of its requested reports, and none that differs, isn't disabled or unlinked.
 - A requested event that was left unlinked gets its former reports back, except deleted ones that
   the request doesn't list.
 - The notes name each event outside the request that's unlinked, or is disabled and linked to a

@@ -57,6 +57,14 @@ pub fn Conversation.hear(edit self, line: Int, message: Message) -> Refusal? {
     }
   }
 
+  // Other traffic never stops it. Nor does a refusal or an abort of one request, which is returned.
+  claim succeeds or (message.stream == 2 and message.function is 0 | 34 | 36 | 38)
+  claim every sent in old @unanswered {
+    if refuses(message, sent) and (old @unanswered).count(other => closes(message, other)) == 1 {
+      succeeds and result is some(refusal) and refusal.request == sent
+    }
+  }
+
   if protocol.request_kind(message) is some(kind) {
     change = protocol.read_change(kind, message.body)
     @unanswered.push(Sent { line, kind, transaction: message.transaction, change })
@@ -96,6 +104,12 @@ spec fn accepts(message: Message, sent: Sent) -> Bool {
     and message.function == sent.kind.function + 1
     and message.transaction == sent.transaction
     and message.body is some(:values(:binary, [:integer(0)]))
+}
+
+spec fn refuses(message: Message, sent: Sent) -> Bool {
+  closes(message, sent)
+    and (message.function == 0
+      or (message.body is some(:values(:binary, [:integer(code)])) and code != 0))
 }
 
 // Returns the position of the request that a reply answers. A refusal or an abort of something that

@@ -108,6 +108,19 @@ pub fn make(wanted: Request, current: Setup) -> Plan {
     result.unlink.has(link.event) or not current.links.has(link.event)
   }
 
+  // Nobody is sent a report that they didn't have, unless it's requested for their event.
+  claim every link in result.link {
+    every report in link.reports {
+      (wanted.links.get(link.event) is some(requested) and requested.has(report))
+        or current.standing(link.event).reports.has(report)
+        or current.standing(link.event).former.has(report)
+    }
+  }
+
+  // An event whose links and reports already match is left alone, so none of its layers is missed.
+  claim every event in result.unlink { not is_settled(wanted, current, event) }
+  claim every event in result.disable { not is_settled(wanted, current, event) }
+
   outdated = wanted.reports.keys()
     .filter(report => current.reports.get(report) != wanted.reports.get(report))
   delete = outdated.filter(report => current.has_report(report))
@@ -138,6 +151,12 @@ pub fn make(wanted: Request, current: Setup) -> Plan {
     }
   }
 
+  prove every event, requested in wanted.links {
+    current.links.has(event) or not is_settled(wanted, current, event)
+  } by {
+    prove requested.has(requested[0])
+  }
+
   disable = relink.filter(event => current.is_enabled(event))
   enable = disable + wanted.links.keys().filter(event => not current.is_enabled(event))
   Plan { disable, unlink, delete, define, link, enable }
@@ -146,6 +165,12 @@ pub fn make(wanted: Request, current: Setup) -> Plan {
 spec fn differs(wanted: Request, current: Setup, report: ReportId) -> Bool {
   wanted.reports.has(report)
     and not (current.reports.has(report) and current.reports[report] == wanted.reports[report])
+}
+
+spec fn is_settled(wanted: Request, current: Setup, event: EventId) -> Bool {
+  linked = current.linked_to(event)
+  every report in linked { not differs(wanted, current, report) }
+    and every report in (wanted.links.get(event) else []) { linked.has(report) }
 }
 
 spec fn survives(current: Setup, event: EventId, report: ReportId) -> Bool {
@@ -292,5 +317,7 @@ fn left_disabled(wanted: Request, current: Setup) -> Set<EventId> {
 }
 
 fn unlinked_notice(event: EventId, reports: [ReportId]) -> Text {
+  claim result.starts_with("event {event} was unlinked")
+
   "event {event} was unlinked from reports {reports}, and will stay so"
 }
