@@ -1,6 +1,17 @@
 # Notes
 
 ## Open questions for the owner
+- **Does your chamber disable an event when it's linked?** The program takes it that it does, as the
+  standard says. If not, an event that was enabled and then linked is unlinked with no disable,
+  against rule 3, and one outside the request is wrongly noted as disabled. A plan could disable it
+  anyway, but enabling someone else's event afterward is only right on that kind of chamber.
+- **Should a `/*` inside a `/* */` comment be an error?** It isn't, so a comment that lacks its `*/`
+  runs to the end of the next one. The messages between are skipped with no warning, and if one is a
+  redefinition, later values can go in the wrong columns. An error would refuse some valid comments.
+- **Should a gap in a run's layer numbers, or a measurement of empty text, get a warning?** Neither
+  does, since either may be meant. So a layer whose events never reached the log goes unmentioned.
+- **Is the CSV meant for Excel?** It has no byte-order mark, and names aren't marked as text, which
+  suits programs. Excel would garble a unit such as °C, and read the run 0012 as 12.
 - **Is a note about an event that was turned off on purpose acceptable?** The conversation can't
   show who disabled an event, so rule 9 takes a note for each one that was enabled and then disabled
   by its id. Naming only those with a requested report is quieter, but misses an event once the
@@ -39,6 +50,8 @@ Reading:
 Replies:
 - A request with no reply changes nothing, and gets a warning. If you know that the chamber never
   took it, an `S2F0` with its number closes it.
+- Other kinds of request aren't followed. An `S2F0` closes the waiting S2F33, S2F35 or S2F37 that
+  has its number, or like it has none, and a plan's numbers only avoid those three kinds'.
 - Reading stops at broken syntax, or where the definitions could only be guessed: at a reply that
   can't be read or could answer two requests, or the acceptance of a missing or unreadable request.
 

@@ -114,8 +114,8 @@ comments are `//` or `/* */`. Only S2F33 to S2F38, S2F0 and S6F11 are used, and 
 - A request waits until a reply or an abort with its number comes. The setup changes only at a reply
   of `<B 0>` to a waiting request. Such a reply always takes effect, unless the request can't be
   read or another could be meant, and then it's an error.
-- Other streams and functions never stop the reading. Nor does a refusal or an abort that can only
-  be of one request, and that request is handed on for a note.
+- Once its syntax is read, a message of another kind never stops the reading. Nor does a refusal or
+  an abort that can only be of one request, and that request is handed on for a note.
 - The change is the one that the request's items spell out. A definition replaces just its own
   report. A deletion takes the report from every event, and marks it as deleted among an unlinked
   event's former reports. An unlink remembers the event's reports in order. A link forgets those,
@@ -166,10 +166,11 @@ comments are `//` or `/* */`. Only S2F33 to S2F38, S2F0 and S6F11 are used, and 
   and the other notes.
 - Which of a layer's rows a value goes in, the order of runs and layers, and the warnings about an
   extra row, an empty cell or a missing reply.
-- The wording of notes and warnings, the layout of the text and the CSV, printing and exiting.
+- The wording of notes and warnings, the layout of the text and the CSV, that a number stays one in
+  CSV, printing and exiting.
 
 Most of those are tested against models, on generated input. A strict chamber takes the plans for
-drawn requests and drawn setups, cut short at every step. A plain decoder gives the same tables and
-warnings for drawn conversations, which have unlinks, deletions, refusals, late replies, three
-events, two runs, repeated layers and damaged reports. A script decodes 200,000 layers (27 MB),
-which takes under a second and about 180 MB.
+drawn requests and drawn setups, cut short at every step, and with the request changed in between.
+A plain decoder gives the same tables and warnings for drawn conversations, which have unlinks,
+deletions, refusals, late replies, three events, two runs, repeated layers and damaged reports. A
+script decodes 200,000 layers (27 MB), which takes under a second and about 180 MB.

@@ -196,8 +196,8 @@ fn Setup.link(edit self, link: Link) {
     @former_links.swap_remove(link.event)
     add_reports(edit @links.get_or_insert(link.event, []), link.reports)
 
-    // The standard has a newly linked event start out disabled. Not every chamber follows that, but
-    // assuming so costs at most a needless enable, where the opposite would lose measurements.
+    // The standard has a newly linked event start out disabled. On a chamber that leaves it
+    // enabled, a plan may unlink it with no disable. Assuming the opposite would lose measurements.
     @enabled[link.event] = false
   }
 }
