@@ -339,6 +339,50 @@ test "a comment right after a value isn't a part of it" with scenarios {
   })
 }
 
+const first_values = "<F4 250.1> <F4 0.002> <F4 14.2>"
+const first_row = "R1,1,250.1,0.002,14.2\n"
+
+test "a comment that lacks its end can't hide a redefinition" with scenarios {
+  redefinition = accepted([
+    enable(false, "500"),
+    link("500:"),
+    define("11:"),
+    define("11: 2003 2002 2001"),
+    link("500: 10 11"),
+    enable(true, "500"),
+  ])
+  log = subscription()
+    + layer_event("R1", 1, first_values)
+    + "/* new order\n{redefinition}/* second layer */\n"
+    + layer_event("R1", 2, "<F4 33.0> <F4 0.002> <F4 250.4>")
+  with_tool(() => {
+    expect decode_csv(log) == CommandResult {
+      exit_code: 2,
+      stdout: csv_heading + first_row,
+      stderr: "error: stopped at line 5: a comment isn't closed before the next /*\n",
+    }
+  })
+}
+
+test "nothing is planned after a comment that lacks its end" with scenarios {
+  log = "// Monday\n/* the setup\n{subscription()}/* done */\n"
+  with_tool(() => {
+    expect run_command("plan request.json -", input: log) == CommandResult {
+      exit_code: 2,
+      stderr: "error: stopped at line 2: a comment isn't closed before the next /*\n",
+    }
+  })
+}
+
+test "a /* in quotes or after // starts no comment" with scenarios {
+  log = subscription()
+    + "// from logs/*.sml and old/*.sml\n/* one // *//* two */ /***/\n"
+    + layer_event("R/*1/*", 1)
+  with_tool(() => {
+    expect decode_csv(log) == CommandResult { stdout: csv_heading + "R/*1/*,1,1,2,3\n" }
+  })
+}
+
 test "nothing is decoded once the definitions are in doubt" with scenarios {
   log = subscription() + layer_event("R", 1) + "S2F34 <B 0>." + layer_event("R", 2)
   with_tool(() => {
