@@ -74,6 +74,8 @@ table Gap    | text: Str {
   line_end   | "\r"
   block      | "/* > \" // \n S1F1 . */"
   empty      | "/**/"
+  starred    | "/***/"
+  slashed    | "/*/ / * / */"
   line       | "// > ' /* S1F1 .\n"
   line_cr    | "// 5° >\r"
   line_cr_lf | "//\r\n"
@@ -114,4 +116,33 @@ test "any gaps and comments may come between any two tokens" (
   }
 
   expect messages(text) == sent
+}
+
+// What may come between the start of one comment and the start of the next.
+table Filler | text: Str {
+  star       | "* "
+  slash      | "/"
+  slashes    | "//"
+  quote      | "\""
+  apostrophe | "'"
+  line_end   | "\n"
+  carriage   | "\r"
+  degree     | "°"
+  reply      | "S2F34 <B 0> ."
+}
+
+test "a comment never runs on into another, wherever it starts and whatever is between" (
+  between: List<Filler>,
+) {
+  tokens = `S1F1 . S6F11 W # 7 < L [ 2 ] < F4 1 2 > < A "x" > > .`.words().list()
+  unclosed = "/*{between.map(filler => filler.text).join("")}"
+  for later in ["/* later */", "/**/", "/*/"] {
+    for count in 0..=tokens.size {
+      text = tokens[..count].join("\n") + unclosed + later + tokens[count..].join("\n")
+      expect messages(text) fails SyntaxError {
+        line: max(count, 1),
+        reason: "a comment isn't closed before the next /*",
+      }
+    }
+  }
 }
