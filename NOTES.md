@@ -5,9 +5,6 @@
   standard says. If not, an event that was enabled and then linked is unlinked with no disable,
   against rule 3, and one outside the request is wrongly noted as disabled. A plan could disable it
   anyway, but enabling someone else's event afterward is only right on that kind of chamber.
-- **Should a `/*` inside a `/* */` comment be an error?** It isn't, so a comment that lacks its `*/`
-  runs to the end of the next one. The messages between are skipped with no warning, and if one is a
-  redefinition, later values can go in the wrong columns. An error would refuse some valid comments.
 - **Should a gap in a run's layer numbers, or a measurement of empty text, get a warning?** Neither
   does, since either may be meant. So a layer whose events never reached the log goes unmentioned.
 - **Is the CSV meant for Excel?** It has no byte-order mark, and names aren't marked as text, which
@@ -29,6 +26,7 @@
    with the reports that one uninterrupted plan would have given it.
 8. A plan never links a report that the chamber won't have by then.
 9. No event that a cut-short plan left disabled or unlinked stays so without my being told.
+10. A comment never runs on into a later `/* */` comment without my being told.
 
 ## Other rules
 Planning:

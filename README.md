@@ -88,8 +88,12 @@ Notes and warnings go to standard error. `--csv` prints one CSV table of all the
     S2F38 #3 <B 0x00> .
 
 `#3` is the transaction number (the system bytes), which pairs a reply with its request. It can be
-left off both while only one request of that kind is waiting. Counts in brackets are optional, and
-comments are `//` or `/* */`. Only S2F33 to S2F38, S2F0 and S6F11 are used, and others are skipped.
+left off both while only one request of that kind is waiting. Counts in brackets are optional. Only
+S2F33 to S2F38, S2F0 and S6F11 are used, and others are skipped.
+
+Comments are `//` or `/* */`. **Comments don't nest.** A `/*` inside a `/* */` comment is an error,
+even if it shares its star with the `*/`, and reading stops at the line where the unclosed comment
+starts. Outside such a comment, a `/*` in quotes or after `//` means nothing.
 
 ## Limits
 

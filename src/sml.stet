@@ -30,20 +30,19 @@ pub type Reader {
   start: Size = 0,             // The offset at which it starts.
 }
 
-pub fn Reader.new(text: Str) -> Reader {
-  comments = scan.Comments { open: "/*", close: "*/" }
-  Reader { input: scan.new(text.trim_prefix("\u{feff}"), comments) }
-}
+pub fn Reader.new(text: Str) -> Reader { Reader { input: scan.new(text.trim_prefix("\u{feff}")) } }
 
 // Returns the next message, or none at the end of the text.
 pub fn Reader.next(edit self) -> Message? {
   // Whatever the text, no value is read that's outside its type's range.
   claim if succeeds and result is some(message) { message.is_in_range() }
 
-  _ = try skip_gap(edit @input)
-  @line += @input.text_since(@start).count("\n")
-  @start = @input.offset()
-  parse_message(edit @input) catch failure {
+  {
+    _ = try skip_gap(edit @input)
+    @line += @input.text_since(@start).count("\n")
+    @start = @input.offset()
+    parse_message(edit @input)
+  } catch failure {
     match failure {
       scan.ParseError(error) => fail SyntaxError { line: error.line, reason: error.message }
       TooDeep(_) => fail SyntaxError { line: @line, reason: "lists are nested too deeply" }
@@ -51,14 +50,35 @@ pub fn Reader.next(edit self) -> Message? {
   }
 }
 
-// Skips spaces and comments, and returns the next byte. The scanner isn't told of line comments,
-// since it would run one on past a lone CR, and hide the messages after it.
+// Skips spaces and comments, and returns the next byte. The scanner isn't told of comments, since
+// it would run one on past a lone CR or a lost */, and hide the messages after it.
 fn skip_gap(edit input: scan.Scanner) -> u8? {
   loop {
     next = try input.skip_to_token()
-    if not input.eat("//") { return next }
-    _ = input.eat_until_one_of(line_ends)
+    if next != '/' { return next }
+    start = input.offset()
+    if input.eat("//") {
+      _ = input.eat_until_one_of(line_ends)
+    } else if input.eat("/*") {
+      finish_comment(edit input, start)
+    } else {
+      return next
+    }
   }
+}
+
+// Comments don't nest, so a /* inside one is taken to mean that its */ was lost.
+fn finish_comment(edit input: scan.Scanner, start: Size) {
+  inside = input.offset()
+  _ = input.eat_until_text("*/")
+  is_closed = input.eat("*/")
+
+  // The */ is searched too, since a /* may share its star.
+  if input.text_since(inside).contains("/*") {
+    fail input.error_at(start, "a comment isn't closed before the next /*")
+  }
+
+  if not is_closed { fail input.error_at(start, "a comment isn't closed") }
 }
 
 fn eat_mark(edit input: scan.Scanner, mark: Str) -> Bool {

@@ -42,6 +42,8 @@ test "broken structure is refused, with its line" {
   expect message("\n{text}") fails SyntaxError { line: 2, .. }
 }
 
+expect message("S1F1\n/*/\n.") fails SyntaxError { line: 2, reason: "a comment isn't closed" }
+
 expect message("S1F1 " + "<L".repeat(5000)) fails SyntaxError {
   reason: "lists are nested too deeply",
   ..,
