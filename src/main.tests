@@ -394,6 +394,78 @@ test "nothing is decoded once the definitions are in doubt" with scenarios {
   })
 }
 
+fn remote_command(number: Str = "") -> Text { "S2F41 W {number} <L <A 'START'> <L>> .\n" }
+
+test "an abort that could be a remote command's stops the reading" with scenarios {
+  log = define("10: 1001 1002, {new_report}")
+    + remote_command()
+    + "S2F0 .\n"
+    + define("10: 1001 1002, 11: 2003 2002 2001")
+    + "S2F34 <B 0> .\nS2F34 <B 3> .\n"
+    + accepted([link("500: 10 11"), enable(true, "500")])
+    + layer_event("R1", 1, first_values)
+  stderr = "error: stopped at line 3: this could answer the S2F33 on line 1 "
+    + "or the S2F41 on line 2, so give each its own #number\n"
+  with_tool(() => {
+    expect decode_csv(log) == CommandResult {
+      exit_code: 2,
+      stdout: csv_heading,
+      stderr: stderr + "note: the requested events reported no layers\n",
+    }
+
+    expect run_command("plan request.json -", input: log) == CommandResult { exit_code: 2, stderr }
+  })
+}
+
+test "an abort can't be of a message that's answered, has no W or is in another stream"
+    with scenarios {
+  log = subscription()
+    + define("11:")
+    + remote_command()
+    + "S2F42 <L <B 2> <L>> .\nS2F41 <L <A 'START'> <L>> .\nS1F3 W <L> .\nS2F0 .\n"
+    + layer_event("R1", 1, first_values)
+  with_tool(() => {
+    expect decode_csv(log) == CommandResult {
+      stdout: csv_heading + first_row,
+      stderr: "note: the S2F33 on line 4 was refused: the transaction was aborted\n",
+    }
+  })
+}
+
+test "other requests and their replies get no remark by themselves" with scenarios {
+  log = subscription()
+    + remote_command().repeat(3)
+    + "S2F15 W <L> .\nS2F42 <A '?'> .\nS2F0 .\nS2F18 <A '270108'> .\n"
+    + layer_event("R1", 1, first_values)
+  with_tool(() => {
+    expect decode_csv(log) == CommandResult { stdout: csv_heading + first_row }
+  })
+}
+
+fn expect_headers(log: Str, headers: [Str]) {
+  planned = run_command("plan request.json -", input: log)
+  expect planned.stdout.lines().filter(line => line.starts_with("S")) == headers
+  expect planned.exit_code == 0 and planned.stderr == ""
+}
+
+test "a plan skips the numbers of other requests while they wait" with scenarios {
+  defined = define("10: 1001 1002, {new_report}", "#1") + "S2F34 #1 <B 0> .\n"
+  with_tool(() => {
+    expect_headers(
+      defined + remote_command("#2") + "S2F15 W #3 <L> . S2F16 #3 <B 0> ." + remote_command("#4"),
+      ["S2F35 W #3", "S2F37 W #5"],
+    )
+    expect_headers(
+      defined
+        + link("500: 10 11", "#2")
+        + remote_command("#3")
+        + remote_command("#4")
+        + "S2F0 #4 . S2F36 #2 <B 0> .",
+      ["S2F37 W #4"],
+    )
+  })
+}
+
 table Layout | ids: Str {
   requested  | "2001 2002 2003"
   rotated    | "2003 2001 2002"
