@@ -57,3 +57,100 @@ test "new requests never share a number with an unanswered one" {
   after = heard([define("1: 7", "#1"), link("50: 1", "#4294967295")])
   expect after.next_transactions(3) == [0, 2, 3]
 }
+
+// The model keeps every waiting request in one plain list, with the oldest first.
+data Asked { line: Int, function: Int, number: u32? }
+
+fn Asked.changes_setup(self) -> Bool { @function is 33 | 35 | 37 }
+
+fn Asked.name(self) -> Text { "the S2F{@function} on line {@line}" }
+
+// Every body is a refusal's, so only a doubt about which request is meant can be an error. A
+// message that gives one is left out, so that the rest are still tried.
+fn expect_paired_as_modeled(headers: [Message], per_line: Int) {
+  var conversation = Conversation.new(), waiting = List<Asked>(), latest = 0
+  for index, header in headers {
+    message = Message { ..header, body: :values(:binary, [:integer(1)]) }
+    (line, function, number) = (index / per_line + 1, Int(message.function), message.transaction)
+    fitting = waiting.filter(asked => {
+      message.stream == 2 and asked.number == number and [0, asked.function + 1].has(function)
+    })
+
+    if fitting.size > 1 and fitting.any(asked => asked.changes_setup()) {
+      expect_doubt(conversation, line, message, fitting)
+      continue
+    }
+
+    refused = conversation.hear(line, message).map(refusal => "{refusal.request}")
+    expect refused == fitting.first_where(asked => asked.changes_setup())?.name()
+    if fitting.first() is some(oldest) {
+      waiting.remove(waiting.find(oldest) else panic("it waits"))
+    }
+
+    new = Asked { line, function, number }
+    if message.stream == 2 and function % 2 == 1 and (message.wants_reply or new.changes_setup()) {
+      waiting.push(new)
+      if new.changes_setup() and number is some(used) { latest = used }
+    }
+
+    expect conversation.unanswered.map(sent => "{sent}")
+      == waiting.filter(asked => asked.changes_setup()).map(asked => asked.name())
+    free = List
+      .filled_by(5, step => u32(latest + 1 + step))
+      .filter(next => waiting.all(asked => asked.number != next))
+    expect conversation.next_transactions(2) == free[..2]
+  }
+}
+
+fn expect_doubt(take conversation: Conversation, line: Int, reply: Message, fitting: [Asked]) {
+  _ = conversation.hear(line, reply) catch doubt {
+    expect doubt.line == line
+    expect fitting.any(asked => doubt.reason.contains("answer {asked.name()} or"))
+    expect fitting.any(asked => doubt.reason.contains("or {asked.name()},"))
+    expect fitting.count(asked => doubt.reason.contains(asked.name())) > 1
+    return
+  }
+
+  panic("line {line} could answer {fitting.size} requests, but one was guessed")
+}
+
+// There are few functions and numbers, so that messages often fit each other.
+table Header      | stream: u8 | function: u8 | wants_reply: Bool {
+  define          | 2          | 33           | true
+  define_reply    | 2          | 34           | false
+  link_without_w  | 2          | 35           | false
+  enable          | 2          | 37           | true
+  command         | 2          | 41           | true
+  quiet_command   | 2          | 41           | false
+  command_reply   | 2          | 42           | false
+  constant        | 2          | 15           | true
+  reply_with_w    | 2          | 16           | true
+  last_function   | 2          | 255          | true
+  abort           | 2          | 0            | false
+  foreign_request | 1          | 41           | true
+  foreign_reply   | 1          | 42           | false
+  foreign_abort   | 1          | 0            | false
+}
+
+type Number = u32 where 1 <= it <= 2
+
+fn Header.numbered(self, transaction: u32?) -> Message {
+  Message { stream: @stream, function: @function, wants_reply: @wants_reply, transaction }
+}
+
+test "requests of every kind are paired and numbered as in a plain list" (
+  stretches: [List<(Header, Number?)>; 4],
+) {
+  headers =
+    stretches.flat_map(stretch => stretch.map(((header, number)) => header.numbered(number)))
+  expect_paired_as_modeled(headers, per_line: 1)
+}
+
+test "every short conversation is paired as in a plain list, even on one line" {
+  choices = [Header.define, :command, :constant, :command_reply, :abort]
+  (number, per_line) = (each(none, some(u32(1))), each(1, 6))
+  for code in 0..choices.size.pow(6) {
+    headers = List.filled_by(6, at => choices[code / choices.size.pow(at) % choices.size])
+    expect_paired_as_modeled(headers.map(header => header.numbered(number)), per_line)
+  }
+}
