@@ -27,6 +27,9 @@
 8. A plan never links a report that the chamber won't have by then.
 9. No event that a cut-short plan left disabled or unlinked stays so without my being told.
 10. A comment never runs on into a later `/* */` comment without my being told.
+11. An S2F33, S2F35 or S2F37 is never counted as aborted when the abort could be another waiting
+    request's.
+12. No step of a plan has the number of a stream 2 request that's still waiting.
 
 ## Other rules
 Planning:
@@ -46,12 +49,12 @@ Reading:
   an LF, though line numbers only count LFs.
 
 Replies:
-- A request with no reply changes nothing, and gets a warning. If you know that the chamber never
-  took it, an `S2F0` with its number closes it.
-- Other kinds of request aren't followed. An `S2F0` closes the waiting S2F33, S2F35 or S2F37 that
-  has its number, or like it has none, and a plan's numbers only avoid those three kinds'.
-- Reading stops at broken syntax, or where the definitions could only be guessed: at a reply that
-  can't be read or could answer two requests, or the acceptance of a missing or unreadable request.
+- An S2F33, S2F35 or S2F37 waits for its reply even if it has no `W`. One with no reply changes
+  nothing, and gets a warning. If you know that the chamber never took it, an `S2F0` with its number
+  closes it, so long as no other waiting request has that number.
+- Reading stops at broken syntax, or where the definitions could only be guessed: at a reply to
+  one of those three that can't be read or could answer two requests, or the acceptance of a missing
+  or unreadable request.
 
 Decoding:
 - Only the request's events are decoded, whether or not they were seen to be enabled.

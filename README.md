@@ -88,12 +88,22 @@ Notes and warnings go to standard error. `--csv` prints one CSV table of all the
     S2F38 #3 <B 0x00> .
 
 `#3` is the transaction number (the system bytes), which pairs a reply with its request. It can be
-left off both while only one request of that kind is waiting. Counts in brackets are optional. Only
-S2F33 to S2F38, S2F0 and S6F11 are used, and others are skipped.
+left off both while only one request of that kind is waiting. An abort (`S2F0`) can answer any
+kind, so see "Other requests" too. Counts in brackets are optional. The definitions come from S2F33
+to S2F38, and the measurements from S6F11. Other messages outside stream 2 are skipped.
 
 Comments are `//` or `/* */`. **Comments don't nest.** A `/*` inside a `/* */` comment is an error,
 even if it shares its star with the `*/`, and reading stops at the line where the unclosed comment
 starts. Outside such a comment, a `/*` in quotes or after `//` means nothing.
+
+### Other requests
+
+Any other stream 2 message with an odd function and a `W`, such as an S2F41, is a request too. It
+waits until its reply (the next function) or an S2F0 comes that has its number, or like it has none.
+- A reply or an abort that fits only such requests closes the oldest that it fits. By themselves
+  they never give a note, a warning or an error, whatever their bodies hold.
+- A plan's numbers follow that of the latest numbered S2F33, S2F35 or S2F37, or start at 1. They
+  skip the number of any stream 2 request that's waiting.
 
 ## Limits
 
@@ -103,6 +113,9 @@ starts. Outside such a comment, a `/*` in quotes or after `//` means nothing.
 - A report is read by the definitions in force where it stands in the conversation. One that the
   chamber held back across a redefinition with the same count and types can't be told from a new
   one.
+- The conversation can't show which request was aborted if an S2F0 fits both a waiting S2F33, S2F35
+  or S2F37 and any other waiting request. Reading stops at its line, with exit code 2, and the error
+  names two requests that it could answer. Give each its own number, and the S2F0 the right one.
 - Every requested event has to carry the run and the layer. They're never carried over from an
   earlier event, since one may have been lost.
 - Ids have to be numbers, and can't be negative.

@@ -37,6 +37,11 @@ fn Outcome.has_error(self) -> Bool { @remarks.any(remark => remark.severity == :
 
 // Writes the messages that would make the chamber send what's wanted.
 pub fn write_plan(wanted: Request, log: Str) -> Outcome {
+  // No step has the number of a request that's still waiting at the end of the log.
+  claim before protocol.write_change(_, _, number) {
+    every replay(_, _, _) returned heard { not heard.awaits(number) }
+  }
+
   var outcome = Outcome {}
   history = replay(log, edit outcome, (_, _) => [])
   if outcome.has_error() { return outcome }

@@ -1,4 +1,5 @@
 // Pairs the host's requests with the chamber's replies, and keeps the setup that was accepted.
+import ./other_requests { OtherFunction, OtherRequests }
 import ./protocol { Kind, Reply }
 import ./setup { Change, Setup }
 import ./sml { Message }
@@ -18,6 +19,7 @@ pub data Unclear { line: Int, reason: Text }
 pub type Conversation {
   pub readonly setup: Setup,
   pub readonly unanswered: List<Sent>,
+  pub readonly others: OtherRequests = OtherRequests.new(),
   latest_transaction: u32 = 0,
 }
 
@@ -43,6 +45,17 @@ pub fn Conversation.hear(edit self, line: Int, message: Message) -> Refusal? {
     @unanswered == (old @unanswered).filter(sent => not closes(message, sent))
   }
 
+  // Every other request in stream 2 is followed too.
+  claim other_requests.follows(message, old @others, @others)
+
+  // A request is never counted as refused or aborted if any other that's waiting could be meant.
+  claim every sent in old @unanswered {
+    if succeeds and closes(message, sent) {
+      (old @unanswered).count(other => closes(message, other)) == 1
+        and every function: OtherFunction { not (old @others).fits(message, function) }
+    }
+  }
+
   // An acceptance always takes effect, or else the reading stops there.
   claim every sent in old @unanswered {
     if succeeds and accepts(message, sent) {
@@ -60,7 +73,9 @@ pub fn Conversation.hear(edit self, line: Int, message: Message) -> Refusal? {
   // Other traffic never stops it. Nor does a refusal or an abort of one request, which is returned.
   claim succeeds or (message.stream == 2 and message.function is 0 | 34 | 36 | 38)
   claim every sent in old @unanswered {
-    if refuses(message, sent) and (old @unanswered).count(other => closes(message, other)) == 1 {
+    if refuses(message, sent)
+        and (old @unanswered).count(other => closes(message, other)) == 1
+        and not (message.function == 0 and (old @others).has_number(message.transaction)) {
       succeeds and result is some(refusal) and refusal.request == sent
     }
   }
@@ -72,8 +87,12 @@ pub fn Conversation.hear(edit self, line: Int, message: Message) -> Refusal? {
     return none
   }
 
+  // Only an abort can fit both one of the others and a request that changes the setup.
+  rival = @others.hear(line, message)
   reply = try protocol.read_reply(message)
-  request = @unanswered.remove(try find_request(@unanswered, line, reply))
+  position = try find_request(@unanswered, line, reply)
+  if rival is some(other) { fail ambiguous(line, @unanswered[position], "{other}") }
+  request = @unanswered.remove(position)
   match reply.answer {
     :accepted => {
       change = request.change
@@ -121,24 +140,35 @@ fn find_request(unanswered: [Sent], line: Int, reply: Reply) -> Int? {
   }
 
   if unanswered[first + 1..].first_where(sent => answers(reply, sent)) is some(other) {
-    fail Unclear {
-      line,
-      reason: "this could answer {unanswered[first]} or {other}, so give each its own #number",
-    }
+    fail ambiguous(line, unanswered[first], "{other}")
   }
 
   first
+}
+
+fn ambiguous(line: Int, request: Sent, other: Str) -> Unclear {
+  Unclear { line, reason: "this could answer {request} or {other}, so give each its own #number" }
 }
 
 fn answers(reply: Reply, sent: Sent) -> Bool {
   reply.transaction == sent.transaction and (reply.kind is none or reply.kind == sent.kind)
 }
 
-// Numbers for new requests, which follow the latest one and avoid any that still awaits its reply.
+pub spec fn Conversation.awaits(self, number: u32) -> Bool {
+  (any sent in @unanswered { sent.transaction == number })
+    or any function: OtherFunction { @others.waiting(number, function) > 0 }
+}
+
+// Numbers for new requests. They follow the latest S2F33, S2F35 or S2F37, and avoid any request in
+// stream 2 that still awaits its reply.
 pub fn Conversation.next_transactions(self, count: Size) -> List<u32> {
+  claim result.size == count
+  claim every free in result { not @awaits(free) }
+
   var numbers = List<u32>(), number = @latest_transaction
   while numbers.size < count {
     number = number +% 1  // Transaction numbers wrap around.
+    if @others.has_number(number) { continue }
     if not @unanswered.any(sent => sent.transaction == number) { numbers.push(number) }
   }
 
