@@ -1,18 +1,7 @@
 # Notes
 
 ## Open questions for the owner
-- **Does your chamber disable an event when it's linked?** The program takes it that it does, as the
-  standard says. If not, an event that was enabled and then linked is unlinked with no disable,
-  against rule 3, and one outside the request is wrongly noted as disabled. A plan could disable it
-  anyway, but enabling someone else's event afterward is only right on that kind of chamber.
-- **Should a gap in a run's layer numbers, or a measurement of empty text, get a warning?** Neither
-  does, since either may be meant. So a layer whose events never reached the log goes unmentioned.
-- **Is the CSV meant for Excel?** It has no byte-order mark, and names aren't marked as text, which
-  suits programs. Excel would garble a unit such as °C, and read the run 0012 as 12.
-- **Is a note about an event that was turned off on purpose acceptable?** The conversation can't
-  show who disabled an event, so rule 9 takes a note for each one that was enabled and then disabled
-  by its id. Naming only those with a requested report is quieter, but misses an event once the
-  request changes or that report is deleted.
+None.
 
 ## Rules that must always hold
 1. A definition takes effect only when the chamber accepts it.
@@ -42,7 +31,6 @@ Planning:
   Unlinking an event that has no reports changes nothing.
 - An event is unlinked as a whole, so a matching report on it is unlinked and linked again.
 - An event outside the request that sends a replaced report gets the new definition, with a note.
-- Linking an event is taken to disable it, as the standard says.
 
 Reading:
 - A comment may start anywhere outside quotes, even right after a value. A `//` one ends at a CR or

@@ -39,7 +39,8 @@ A later plan never restores one that was left unlinked or disabled, since someon
 that. Every plan, even one with no steps, has a note for each that's unlinked, and for each disabled
 one that's linked to a requested report, such as `note: event 600 is disabled, and will stay so`.
 An event that was enabled and then disabled by its id gets that note whatever its reports are, since
-a plan for another request may have done it. Notes don't change the exit code.
+a plan for another request may have done it. So one that you turned off on purpose gets it too.
+Notes don't change the exit code.
 
 ## Decoding
 
@@ -120,6 +121,14 @@ waits until its reply (the next function) or an S2F0 comes that has its number, 
   earlier event, since one may have been lost.
 - Ids have to be numbers, and can't be negative.
 - An unlink of a requested event is always taken to be temporary (see "After an unlink").
+- Linking an event is taken to disable it, as the standard says. If your chamber leaves it enabled,
+  a plan may unlink it with no disable first, or wrongly note it as disabled.
+- A gap in a run's layer numbers gets no warning by itself, so a layer whose events never reached
+  the conversation goes unmentioned. Empty text is a measurement like any other.
+- The CSV is for programs. For a spreadsheet, import it as UTF-8, with the run as text, or it may
+  garble a unit such as °C, and read the run 0012 as 12.
+- Time grows with the square of the number of unanswered S2F33s, S2F35s and S2F37s, so tens of
+  thousands take seconds.
 
 ## What's checked
 
