@@ -1,7 +1,9 @@
 # Notes
 
 ## Open questions for the owner
-None.
+- **Should a lone CR end a quoted string, with an error, as an LF does?** It doesn't. So in a log
+  whose lines end in a lone CR, two lost quotes can hide the messages between them, with no warning.
+  An error would refuse a string that really holds a CR.
 
 ## Rules that must always hold
 1. A definition takes effect only when the chamber accepts it.

@@ -117,6 +117,8 @@ waits until its reply (the next function) or an S2F0 comes that has its number, 
 - The conversation can't show which request was aborted if an S2F0 fits both a waiting S2F33, S2F35
   or S2F37 and any other waiting request. Reading stops at its line, with exit code 2, and the error
   names two requests that it could answer. Give each its own number, and the S2F0 the right one.
+- A comment ends at the first `*/`, even one in quotes or after `//`. So a stray `*/` can still
+  close one that lacks its own, if no `/*` comes between.
 - Every requested event has to carry the run and the layer. They're never carried over from an
   earlier event, since one may have been lost.
 - Ids have to be numbers, and can't be negative.
@@ -136,12 +138,17 @@ waits until its reply (the next function) or an S2F0 comes that has its number, 
 
 ### Proved
 
-**Replies** ([conversation.stet](src/conversation.stet), [effects.stet](src/effects.stet))
-- A request waits until a reply or an abort with its number comes. The setup changes only at a reply
-  of `<B 0>` to a waiting request. Such a reply always takes effect, unless the request can't be
-  read or another could be meant, and then it's an error.
-- Once its syntax is read, a message of another kind never stops the reading. Nor does a refusal or
-  an abort that can only be of one request, and that request is handed on for a note.
+**Replies** ([conversation.stet](src/conversation.stet), [effects.stet](src/effects.stet),
+[other_requests.stet](src/other_requests.stet))
+- An S2F33, S2F35 or S2F37 waits until a reply or an abort with its number comes. The setup changes
+  only at a reply of `<B 0>` to one that's waiting. Such a reply always takes effect, unless the
+  request can't be read or another could be meant, and then it's an error.
+- One of those three is never counted as refused or aborted if any other waiting request in stream 2
+  could be meant. That's an error too.
+- Every other request in stream 2 waits as well. A reply or an abort closes exactly one of those
+  that it fits, if there are any, and nothing else closes one.
+- Once its syntax is read, only an S2F0, S2F34, S2F36 or S2F38 can stop the reading. A refusal or an
+  abort that can only be of one S2F33, S2F35 or S2F37 doesn't, and that's handed on for a note.
 - The change is the one that the request's items spell out. A definition replaces just its own
   report. A deletion takes the report from every event, and marks it as deleted among an unlinked
   event's former reports. An unlink remembers the event's reports in order. A link forgets those,
@@ -154,6 +161,8 @@ waits until its reply (the next function) or an S2F0 comes that has its number, 
 [plan_effects.stet](src/plan_effects.stet))
 - The steps are in the order disable, unlink, delete, define, link and enable, and each one's
   message asks for just that step. No step deletes every report or switches every event.
+- No step's message is given the number of a stream 2 request that's still waiting once the
+  conversation has been read.
 - While the chamber accepts them in turn, a report is deleted or defined only if it differs from the
   request, no event has it any more, and the events that had it are disabled. An event is linked
   only to requested reports that are defined by then, or to others that it had and that weren't
@@ -183,13 +192,15 @@ waits until its reply (the next function) or an S2F0 comes that has its number, 
 ### Only tested
 
 - Reading the request's JSON, and reading and writing SML, apart from the values' ranges. That
-  includes which number some digits stand for, and refusing a float that's too small for its type.
+  includes which number some digits stand for, refusing a float that's too small for its type, and
+  that a comment never runs on into a later one.
+- That a reply or an abort which fits only other requests closes the oldest, and gets no remark.
 - The loops that join the proved parts: passing on each message in order, with the setup that's in
   force, stopping at an error, and writing out every step and every row.
 - That plans for one request end as one whole plan would, however often they're cut short, and that
   another event which they left stopped gets a note. The proofs are about one plan at a time.
-- The order of the reports in a plan's links, that no step repeats an id, the transaction numbers,
-  and the other notes.
+- The order of the reports in a plan's links, that no step repeats an id, which of the free
+  transaction numbers it uses, and the other notes.
 - Which of a layer's rows a value goes in, the order of runs and layers, and the warnings about an
   extra row, an empty cell or a missing reply.
 - The wording of notes and warnings, the layout of the text and the CSV, that a number stays one in
@@ -199,4 +210,6 @@ Most of those are tested against models, on generated input. A strict chamber ta
 drawn requests and drawn setups, cut short at every step, and with the request changed in between.
 A plain decoder gives the same tables and warnings for drawn conversations, which have unlinks,
 deletions, refusals, late replies, three events, two runs, repeated layers and damaged reports. A
-script decodes 200,000 layers (27 MB), which takes under a second and about 180 MB.
+plain list pairs and numbers drawn requests of several kinds in the same way. One script decodes
+200,000 layers (27 MB), which takes under a second and about 180 MB. Another reads 200,000 S2F41s,
+answered or not, which takes under a second too.

@@ -1,5 +1,5 @@
 #!/bin/sh
-# Reads logs with 200,000 remote commands, answered or not. Each takes about a second, and the time
+# Reads logs with 200,000 remote commands, answered or not. Each takes under a second, and the time
 # limit is there to catch a search through all of them for each reply or number.
 set -eu
 
