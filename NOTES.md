@@ -1,9 +1,9 @@
 # Notes
 
 ## Open questions for the owner
-- **Should a lone CR end a quoted string, with an error, as an LF does?** It doesn't. So in a log
-  whose lines end in a lone CR, two lost quotes can hide the messages between them, with no warning.
-  An error would refuse a string that really holds a CR.
+- **Should a finding spell an integer as the log does, or as `decode` does?** It follows `decode`,
+  so `0x1F` and `+031` are both 31, and the finding matches the table. Events that spell one integer
+  in two ways share a row, so it may have no one spelling. Floats and bounds are kept as written.
 
 ## Rules that must always hold
 1. A definition takes effect only when the chamber accepts it.
@@ -21,6 +21,10 @@
 11. An S2F33, S2F35 or S2F37 is never counted as aborted when the abort could be another waiting
     request's.
 12. No step of a plan has the number of a stream 2 request that's still waiting.
+13. A run passes only if it has exactly its recipe's layers, one row each, with every limited value
+    present and within its limits.
+14. No run passes after an error, or with left-out data counted against it.
+15. `check` judges exactly the values that `decode` shows.
 
 ## Other rules
 Planning:
@@ -37,6 +41,7 @@ Planning:
 Reading:
 - A comment may start anywhere outside quotes, even right after a value. A `//` one ends at a CR or
   an LF, though line numbers only count LFs.
+- A CR or an LF inside quotes is an error, in every command.
 
 Replies:
 - An S2F33, S2F35 or S2F37 waits for its reply even if it has no `W`. One with no reply changes
@@ -60,3 +65,12 @@ Decoding:
   event names has no row.
 - In CSV, a missing value is an empty cell, and text that a spreadsheet would run gets a `'` first.
   A signed float loses a bare point before its exponent there, so -5.E+01 is written as -5E+01.
+
+Checking:
+- A prefix is matched exactly, with its case. A run that's an integer is matched as `decode` shows it.
+- The run and the layer aren't columns, so they can't have limits.
+- F8 can't hold a bound that's too large for it, or so small that it could only be zero. A bound may
+  have more digits than F8 keeps, and needn't fit its column's type.
+- A name that one JSON object has twice is refused. Two recipes may have the same name.
+- An event whose run is known, but not its layer, is left out whole. So is one with no readable id.
+- A control character in a name is printed as U+FFFD, so that no name can forge a verdict's line.
