@@ -97,6 +97,8 @@ Comments are `//` or `/* */`. **Comments don't nest.** A `/*` inside a `/* */` c
 even if it shares its star with the `*/`, and reading stops at the line where the unclosed comment
 starts. Outside such a comment, a `/*` in quotes or after `//` means nothing.
 
+A CR or an LF inside quotes is an error too. Write one by its code, as in `<A "door" 0x0D "open">`.
+
 ### Other requests
 
 Any other stream 2 message with an odd function and a `W`, such as an S2F41, is a request too. It

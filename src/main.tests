@@ -332,6 +332,17 @@ test "a comment that ends in a carriage return hides no later layer" with scenar
   })
 }
 
+test "two lost quotes can't hide the messages between carriage returns" with scenarios {
+  hidden = layer_event("R", 2).replace("\n", "\r")
+  log = subscription() + layer_event("R", 1) + "S10F1 <A \"door> .\r{hidden}S10F1 <A shut\"> .\r"
+  stderr = "error: stopped at line 5: a quote isn't closed\n"
+  with_tool(() => {
+    expect decode_csv(log)
+      == CommandResult { exit_code: 2, stdout: csv_heading + "R,1,1,2,3\n", stderr }
+    expect run_command("plan request.json -", input: log) == CommandResult { exit_code: 2, stderr }
+  })
+}
+
 test "a comment right after a value isn't a part of it" with scenarios {
   log = subscription() + layer_event("R", 1, "<F4 1/* C */> <F4 2// Pa\n> <F4 3>")
   with_tool(() => {

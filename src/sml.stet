@@ -171,7 +171,10 @@ fn parse_tokens(edit input: scan.Scanner) -> List<Token> {
 fn parse_quoted(edit input: scan.Scanner, quote: Str) -> Token {
   start = input.offset()
   text: Text = input.eat_until_text(quote)
-  if text.has('\n') or not input.eat(quote) { fail input.error_at(start, "a quote isn't closed") }
+  if text.find_in(line_ends) is not none or not input.eat(quote) {
+    fail input.error_at(start, "a quote isn't closed")
+  }
+
   :quoted(text)
 }
 

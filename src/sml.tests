@@ -38,6 +38,8 @@ test "broken structure is refused, with its line" {
     "S1F1 <L [x]> .",
     "S1F1 <L> <L> .",
     "S1F1 <A \"a\n\"> .",
+    "S1F1 <A \"a\r\"> .",
+    "S1F1 <A 'a\rb'> .",
   )
   expect message("\n{text}") fails SyntaxError { line: 2, .. }
 }
