@@ -4,6 +4,7 @@ import ./setup { Change, Setup }
 import ./sml { Message }
 
 pub const example_request: Str = embed "../examples/request.json"
+pub const example_recipes: Str = embed "../examples/recipes.json"
 
 pub fn message(text: Str) -> Message {
   var reader = sml.Reader.new(text)
