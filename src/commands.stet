@@ -1,7 +1,8 @@
 // What each command makes of its inputs. Reading and printing are left to main.
 import ./conversation { Conversation, Unclear }
 import ./decode
-import ./layers { Entry, Layers }
+import ./layers { Entry, Layers, Run }
+import ./omissions { Omissions }
 import ./plan
 import ./protocol
 import ./request { Request }
@@ -39,11 +40,11 @@ fn Outcome.has_error(self) -> Bool { @remarks.any(remark => remark.severity == :
 pub fn write_plan(wanted: Request, log: Str) -> Outcome {
   // No step has the number of a request that's still waiting at the end of the log.
   claim before protocol.write_change(_, _, number) {
-    every replay(_, _, _) returned heard { not heard.awaits(number) }
+    every replay(_, _, _) returned heard { not heard.history.awaits(number) }
   }
 
   var outcome = Outcome {}
-  history = replay(log, edit outcome, (_, _) => [])
+  history = replay(log, edit outcome, (_, _, _) => []).history
   if outcome.has_error() { return outcome }
 
   planned = plan.make(wanted, history.setup)
@@ -85,15 +86,25 @@ pub fn write_layers(wanted: Request, log: Str, style: Style) -> Outcome {
   }
 
   // A warning about any event shows in the exit code.
-  claim every gather(_, _, _, _) returned warnings { warnings.is_empty() or result.has_trouble() }
+  claim every gather(message: _) returned warnings { warnings.is_empty() or result.has_trouble() }
 
-  var outcome = Outcome {}, gathered = Layers.new()
-  _ = replay(log, edit outcome, (message, current) => {
+  var outcome = Outcome {}
+  runs = read_runs(wanted, log, edit outcome).runs
+  outcome.output = tables.write(runs, wanted.measurements(), style)
+  outcome
+}
+
+data Decoded { runs: List<Run>, omitted: Omissions, stop_line: Int? }
+
+// Reads each run's layers, and remarks on whatever is amiss with them.
+fn read_runs(wanted: Request, log: Str, edit outcome: Outcome) -> Decoded {
+  var gathered = Layers.new(), omitted = Omissions.new()
+  replayed = replay(log, edit outcome, (line, message, current) => {
     invariant every entry: Entry {
       if gathered.holds(entry) { decode.fits_column(wanted, entry.variable, entry.value) }
     }
 
-    gather(edit gathered, wanted, current, message)
+    gather(edit gathered, edit omitted, wanted, current, line, message)
   })
 
   runs = gathered.runs()
@@ -110,8 +121,7 @@ pub fn write_layers(wanted: Request, log: Str, style: Style) -> Outcome {
     outcome.remark(:note, "the requested events reported no layers")
   }
 
-  outcome.output = tables.write(runs, columns, style)
-  outcome
+  Decoded { runs, omitted, stop_line: replayed.stop_line }
 }
 
 spec fn reports(wanted: Request, current: Setup, message: Message, entry: Entry) -> Bool {
@@ -122,7 +132,14 @@ spec fn reports(wanted: Request, current: Setup, message: Message, entry: Entry)
 }
 
 // Adds an event's measurements if it's a requested one, and returns the warnings about it.
-fn gather(edit gathered: Layers, wanted: Request, current: Setup, message: Message) -> List<Text> {
+fn gather(
+  edit gathered: Layers,
+  edit omitted: Omissions,
+  wanted: Request,
+  current: Setup,
+  line: Int,
+  message: Message,
+) -> List<Text> {
   claim every entry: Entry {
     gathered.holds(entry)
       == ((old gathered).holds(entry) or reports(wanted, current, message, entry))
@@ -154,9 +171,12 @@ fn gather(edit gathered: Layers, wanted: Request, current: Setup, message: Messa
     if not wanted.links.has(event.id) { return [] }
     decode.sample(wanted, current, event, edit warnings)
   } catch rejected {
+    omitted.add_unplaced(line)
     return warnings + ["the event was left out: {rejected.reason}"]
   }
 
+  // Each warning so far is about a report or a variable that was left out.
+  omitted.add_placed(line, sample.run, is_partial: not warnings.is_empty())
   if gathered.add(sample) == :conflicts {
     warnings.push("run {sample.run}, layer {sample.layer} has new values, so it gets another row")
   }
@@ -164,18 +184,20 @@ fn gather(edit gathered: Layers, wanted: Request, current: Setup, message: Messa
   warnings
 }
 
+data Replayed { history: Conversation, stop_line: Int? }
+
 // Follows a log to its end, or to the first error, after which nothing in it can be trusted.
-// `on_event` gets each event report with the setup that was in force, and returns its warnings.
+// `on_event` gets each event report with its line and the setup in force, and returns its warnings.
 fn replay(
   log: Str,
   edit outcome: Outcome,
-  on_event: fn(Message, Setup) -> List<Text>,
-) -> Conversation {
+  on_event: fn(Int, Message, Setup) -> List<Text>,
+) -> Replayed {
   var reader = sml.Reader.new(log), history = Conversation.new()
   {
     while reader.next() is some(message) {
       if protocol.is_event(message) {
-        for warning in on_event(message, history.setup) {
+        for warning in on_event(reader.line, message, history.setup) {
           outcome.remark(:warning, "line {reader.line}: {warning}")
         }
       } else if history.hear(reader.line, message) is some(refusal) {
@@ -189,12 +211,12 @@ fn replay(
     }
 
     outcome.remark(:error, "stopped at line {line}: {reason}")
-    return history
+    return Replayed { history, stop_line: line }
   }
 
   for sent in history.unanswered {
     outcome.remark(:warning, "{sent} has no reply, so it isn't counted as accepted")
   }
 
-  history
+  Replayed { history, stop_line: none }
 }
