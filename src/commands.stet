@@ -5,10 +5,12 @@ import ./layers { Entry, Layers, Run }
 import ./omissions { Omissions }
 import ./plan
 import ./protocol
+import ./recipes { Recipes }
 import ./request { Request }
 import ./setup { Setup }
 import ./sml { Message, SyntaxError }
 import ./tables { Style }
+import ./verdicts { Verdict }
 
 pub table Severity | exit_code: u8 {
   note             | 0
@@ -18,12 +20,17 @@ pub table Severity | exit_code: u8 {
 
 pub data Remark { severity: Severity, text: Text }
 
-pub data Outcome { output: Text = "", remarks: List<Remark> = [] }
+pub data Outcome {
+  output: Text = "",
+  remarks: List<Remark> = [],
+  verdict: Verdict? = none,  // A check's verdict on the runs as a whole.
+}
 
 pub fn Outcome.exit_code(self) -> u8 {
-  claim (result != 0) == @has_trouble()
+  claim (result != 0) == (@has_trouble() or @verdict is some(:held | :failed))
 
-  @remarks.map(remark => remark.severity.exit_code).max() else 0
+  code = @remarks.map(remark => remark.severity.exit_code).max() else 0
+  if @verdict is some(verdict) and not @has_error() { max(code, verdict.exit_code) } else { code }
 }
 
 spec fn Outcome.has_trouble(self) -> Bool {
@@ -91,6 +98,21 @@ pub fn write_layers(wanted: Request, log: Str, style: Style) -> Outcome {
   var outcome = Outcome {}
   runs = read_runs(wanted, log, edit outcome).runs
   outcome.output = tables.write(runs, wanted.measurements(), style)
+  outcome
+}
+
+// Writes each run's verdict and findings.
+pub fn write_verdicts(wanted: Request, known: Recipes, log: Str) -> Outcome {
+  var outcome = Outcome {}
+  decoded = read_runs(wanted, log, edit outcome)
+  columns = wanted.measurements()
+  judgments = decoded.runs.map(run => {
+    omitted_lines = decoded.omitted.against(run.name)
+    verdicts.judge(run, known.for_run(run.name), columns, omitted_lines, decoded.stop_line)
+  })
+
+  outcome.output = judgments.map(verdicts.write).join("")
+  outcome.verdict = verdicts.overall(judgments)
   outcome
 }
 

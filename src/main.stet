@@ -3,13 +3,16 @@ import cli
 import io
 import system
 import ./commands { Outcome }
+import ./recipes { Recipes }
 import ./request { Request }
 
-// Subscribes to a coating chamber's measurements, and decodes its event reports.
+// Subscribes to a coating chamber's measurements, decodes its event reports and checks its runs.
 type Command =
   | plan(request: cli.File, conversation: cli.FileOrDash?)  // write the messages to send
   // print each run's layers
   | decode(request: cli.File, conversation: cli.FileOrDash, DecodeOptions)
+  // pass, hold or fail each run against its recipe
+  | check(request: cli.File, recipes: cli.File, conversation: cli.FileOrDash)
 
 data DecodeOptions {
   csv: Bool,  // print one CSV table of all the runs
@@ -17,11 +20,18 @@ data DecodeOptions {
 
 Command is cli.Cli
 
-type BadRequest { message: Text }
+type BadFile { message: Text }
 
 fn read_request(file: cli.File) -> Request {
   source = io.read(file.path())
-  request.parse(source) catch error { fail BadRequest { message: "{file}: {error.reason}" } }
+  request.parse(source) catch error { fail BadFile { message: "{file}: {error.reason}" } }
+}
+
+fn read_recipes(file: cli.File, wanted: Request) -> Recipes {
+  source = io.read(file.path())
+  recipes.parse(source, wanted.measurements()) catch error {
+    fail BadFile { message: "{file}: {error.reason}" }
+  }
 }
 
 // A byte that isn't UTF-8 may be in a message that doesn't matter. It's never a valid value.
@@ -37,6 +47,10 @@ fn run(command: Command) -> Outcome {
       read_log(log),
       if options.csv { :csv } else { :text },
     )
+    :check(request_file, recipes_file, log) => {
+      wanted = read_request(request_file)
+      commands.write_verdicts(wanted, read_recipes(recipes_file, wanted), read_log(log))
+    }
   }
 }
 
@@ -48,7 +62,7 @@ fn main() -> u8 {
   command = cli.read<Command>("coating") catch error { return cli.report(error) }
   outcome = run(command) catch failure {
     return match failure {
-      BadRequest(error) => report_error(2, error.message)
+      BadFile(error) => report_error(2, error.message)
       io.Error(error) => report_error(2, "{error}")
     }
   }

@@ -1,6 +1,6 @@
 // These tests run the real main on a simulated machine.
 import server/scenarios { CommandResult, run_command, start_command, write_file }
-import ./helpers { define, enable, event, example_request, link }
+import ./helpers { define, enable, event, example_recipes, example_request, link }
 import ./sml
 
 const before: Str = embed "../examples/before.sml"
@@ -11,7 +11,11 @@ fn with_tool(scene: fn()) {
   scenarios.run(
     main,
     autostart: false,
-    files: [("request.json", example_request), ("before.sml", before)],
+    files: [
+      ("request.json", example_request),
+      ("recipes.json", example_recipes),
+      ("before.sml", before),
+    ],
     scene,
   )
 }
@@ -523,5 +527,161 @@ test "decode matches a model that only remembers the last accepted layout" (
     decoded = decode_csv(log)
     expect decoded.stdout == expected
     expect decoded.exit_code == if is_clean { 0 } else { 1 }
+  })
+}
+
+// Checks a conversation in which these lines start at line 7. The remarks have to be decode's.
+fn expect_verdicts(lines: [Text], exit_code: u8, printed: [Str]) {
+  log = subscription() + "\n\n\n" + lines.join("")
+  expect run_command("check request.json recipes.json -", input: log) == CommandResult {
+    exit_code,
+    stdout: printed.map(line => "{line}\n").join(""),
+    stderr: decode_csv(log).stderr,
+  }
+}
+
+// An event with a layer's temperature, pressure and thickness.
+fn measured(run: Str, layer: Int, values: Str) -> Text {
+  layer_event(run, layer, values.words().map(word => "<F4 {word}>").join(" "))
+}
+
+fn good_run(run: Str) -> Text {
+  measured(run, 1, "250.0 0.002 14.0") + measured(run, 2, "250.0 0.002 33.0")
+}
+
+test "runs pass by the recipe with the longest prefix, even at their limits" with scenarios {
+  others = """
+    "recipes": [
+      \{"name": "Any", "prefix": "", "layers": [\{}]},
+      \{"name": "Plastic", "prefix": "AR-P", "limits": \{"temperature": [245, 255]},
+        "layers": [\{"temperature": [null, 80]}]},
+    """
+  with_tool(() => {
+    write_file("recipes.json", example_recipes.replace(`"recipes": [`, others))
+    expect_verdicts(
+      [
+        measured("AR-1", 2, "255 0.002 32.00"),
+        measured("AR-1", 1, "245.0 0.0030 1.45E+01"),
+        measured("AR-P7", 1, "60.5 0.5 99.0").repeat(2),
+        measured("ar-2", 1, "250.0 0.002 500"),
+      ],
+      0,
+      ["AR-1: PASS (AR2)", "AR-P7: PASS (Plastic)", "ar-2: PASS (Any)"],
+    )
+  })
+}
+
+test "a value outside its limits, or a layer outside the recipe, fails the run" with scenarios {
+  log = [
+    measured("AR-2", 1, "244.9 0.0031 14.50000000000000000001"),
+    measured("AR-2", 10, "20 0.002 1"),
+    measured("AR-2", 0, "250.0 0.002 0"),
+    good_run("AR-1"),
+  ]
+  printed = [
+    "AR-2: FAIL (AR2)",
+    "  layer 0: not in the recipe",
+    "  layer 1: temperature 244.9 is below 245",
+    "  layer 1: pressure 0.0031 is above 3e-3",
+    "  layer 1: thickness 14.50000000000000000001 is above 14.5",
+    "  layer 2: missing",
+    "  layer 10: not in the recipe",
+    "AR-1: PASS (AR2)",
+  ]
+  with_tool(() => expect_verdicts(log, 4, printed))
+}
+
+test "a run that lacks a layer or a recipe is held" with scenarios {
+  log = [measured("AR-1", 2, "250.0 0.002 33.0"), measured("ZZ-1", 1, "250.0 0.002 14.0")]
+  printed = ["AR-1: HOLD (AR2)", "  layer 1: missing", "ZZ-1: HOLD (no recipe)"]
+  with_tool(() => expect_verdicts(log, 1, printed))
+}
+
+test "all of a layer's rows are checked, and no finding is printed twice" with scenarios {
+  log = [
+    measured("AR-1", 2, "256 0.002 30.0"),
+    measured("AR-1", 2, "256 0.002 31.0"),
+    good_run("AR-1"),
+    good_run("AR-2"),
+    measured("AR-2", 1, "250.0 0.002 14.1"),
+  ]
+  printed = [
+    "AR-1: FAIL (AR2)",
+    "  layer 2: 3 rows",
+    "  layer 2: temperature 256 is above 255",
+    "  layer 2: thickness 30.0 is below 32",
+    "  layer 2: thickness 31.0 is below 32",
+    "AR-2: HOLD (AR2)",
+    "  layer 1: 2 rows",
+  ]
+  with_tool(() => expect_verdicts(log, 4, printed))
+}
+
+test "left-out data holds its own run, or else the runs on each side" with scenarios {
+  log = [
+    good_run("AR-1"),
+    event(500, [(10, "<U2 3>"), (11, "<F4 250.0> <F4 0.002> <F4 50.0>")]),
+    measured("AR-2", 1, "250.0 0.002 14.0"),
+    layer_event("AR-2", 2, "<F4 250.0> <A 'OVER'> <F4 33.0>"),
+    good_run("AR-3"),
+    layer_event("AR-4", 1, "<F4 250.0> <A 'OVER'> <F4 14.0>"),
+    good_run("AR-4"),
+  ]
+  printed = [
+    "AR-1: HOLD (AR2)",
+    "  line 9: data left out",
+    "AR-2: HOLD (AR2)",
+    "  layer 2: no temperature",
+    "  layer 2: no pressure",
+    "  layer 2: no thickness",
+    "  line 9: data left out",
+    "  line 11: data left out",
+    "AR-3: PASS (AR2)",
+    "AR-4: HOLD (AR2)",
+    "  line 14: data left out",
+  ]
+  with_tool(() => expect_verdicts(log, 1, printed))
+}
+
+test "events with no readable id are left out whole, and unrequested ones aren't" with scenarios {
+  log = [event(600, []), "S6F11 . S6F11 <L> .\n", good_run("AR-1"), good_run("AR-2")]
+  printed = ["AR-1: HOLD (AR2)", "  line 8: data left out", "AR-2: PASS (AR2)"]
+  with_tool(() => expect_verdicts(log, 1, printed))
+}
+
+test "no run passes after an error, whose exit code comes before a failure's" with scenarios {
+  log = [
+    good_run("AR-1"),
+    measured("AR-2", 1, "250.0 0.002 13.4"),
+    each("S2F34 #9 <B 0> .\n", "S10F1 W <L <B 0> <A \"door\ropen\">> .\n"),
+    measured("AR-2", 2, "250.0 0.002 33.0"),
+  ]
+  printed = [
+    "AR-1: HOLD (AR2)",
+    "  line 10: reading stopped",
+    "AR-2: FAIL (AR2)",
+    "  layer 1: thickness 13.4 is below 13.5",
+    "  layer 2: missing",
+    "  line 10: reading stopped",
+  ]
+  with_tool(() => expect_verdicts(log, 2, printed))
+}
+
+test "a check with a warning, or with no runs, exits with 1" with scenarios {
+  with_tool(() => {
+    expect_verdicts([good_run("AR-1"), define("11:")], 1, ["AR-1: PASS (AR2)"])
+    expect_verdicts([], 1, [])
+  })
+}
+
+test "nothing is checked if any recipe has a fault" with scenarios {
+  mirror = `"recipes": [{"name": "Mirror", "prefix": "HR-", "layers": [{"thicknes": [90, 110]}]},`
+  stderr = "error: recipes.json: recipe \"Mirror\", layer 1: no column is named \"thicknes\"\n"
+  with_tool(() => {
+    write_file("recipes.json", example_recipes.replace(`"recipes": [`, mirror))
+    expect run_command(
+      "check request.json recipes.json -",
+      input: subscription() + good_run("AR-1"),
+    ) == CommandResult { exit_code: 2, stderr }
   })
 }

@@ -30,6 +30,13 @@ pub fn Judgment.verdict(self) -> Verdict {
   if @recipe is none or not @findings.is_empty() { :held } else { :passed }
 }
 
+// The worst of the verdicts. With no runs, there's nothing to pass.
+pub fn overall(judgments: [Judgment]) -> Verdict {
+  given = judgments.map(judgment => judgment.verdict())
+  if given.has(:failed) { return :failed }
+  if given.is_empty() or given.has(:held) { :held } else { :passed }
+}
+
 fn is_failure(finding: Finding) -> Bool {
   match finding {
     :layer(_, :not_in_recipe | :below(_, _, _) | :above(_, _, _)) => true

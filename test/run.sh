@@ -27,6 +27,10 @@ expect_exit 1 "$PROGRAM" decode --csv "$examples/request.json" - < "$examples/co
 expect_text out 'AR-0413,3,250.9,0.0023,118.6'
 expect_text err 'expected one F4 for pressure'
 
+expect_exit 4 "$PROGRAM" check "$examples/request.json" "$examples/recipes.json" \
+  "$examples/conversation.sml"
+expect_text out 'AR-0413: FAIL (AR2)'
+
 expect_exit 2 "$PROGRAM" plan missing
 expect_text err 'no such file or folder'
 
