@@ -1,5 +1,5 @@
-// Decodes drawn conversations, and compares the tables and remarks with those of a model. The model
-// shares no code with the decoder, and looks back through plain lists for all that it needs.
+// Decodes and checks drawn conversations, and compares the results with those of a model. The model
+// shares no code with the program, and looks back through plain lists for all that it needs.
 import ./drawn_requests { EventNumber, Quantity, ReportNumber, Wish, Wishes, mended, request_for }
 import ./helpers { define, enable, link }
 
@@ -63,11 +63,15 @@ type Happening =
 data Field { tag: Text, word: Text, is_in_range: Bool = true }
 data ModelRow { run: Text, layer: Text, cells: List<Text> }  // A missing value is "".
 
+// One that's left out whole has no run.
+data ModelEvent { line: Int, run: Text?, is_partial: Bool }
+
 data Model {
   lines: List<Text> = [],
   accepted: List<Order> = [],
   waiting: List<(Int, Order)> = [],  // A request's line is its transaction number too.
   rows: List<ModelRow> = [],
+  events: List<ModelEvent> = [],
   remarks: List<Text> = [],
 }
 
@@ -216,6 +220,14 @@ fn Model.send_event(edit self, occasion: Occasion, faulty: ReportNumber?, fault:
 
   (run, layer) = (@agreed(readings, :run), @agreed(readings, :layer))
   @record(ModelRow { run, layer, cells: columns.map(column => @agreed(readings, column)) })
+
+  line = @lines.size
+  is_partial = @remarks.any(text => text.contains("line {line}:") and text.ends_with("left out"))
+  @events.push(ModelEvent {
+    line,
+    run: if run == "" or layer == "" { none } else { run },
+    is_partial,
+  })
 }
 
 fn Model.agreed(edit self, readings: [(Quantity, Text)], quantity: Quantity) -> Text {
@@ -357,6 +369,149 @@ test "decoding matches the model for each fault in each report, after each kind 
       }
     }
   }
+}
+
+// Bounds, in tenths above the variable's id. A measurement is at 0, or at 5 if it has drifted.
+table Span  | low: Int? | high: Int? {
+  unbounded | none      | none
+  wide      | 0         | 5
+  steady    | none      | 4
+  drifted   | 1         | none
+}
+
+type Spans = [Span?; 3]  // There's one for each column.
+type ModelLayers = List<Spans> where 1 <= it.size <= 3
+data ModelRecipe { common: Spans, layers: ModelLayers, fits_north: Bool }
+
+fn limits_json(spans: Spans) -> Text {
+  var pairs = List<Text>()
+  for at, column in columns {
+    span = spans[at] else continue
+    bounds =
+      [span.low, span.high].map(bound => bound.map(digit => "{column.id}.{digit}") else "null")
+    pairs.push("\"{column}\": [{bounds.join(", ")}]")
+  }
+
+  "\{{pairs.reversed().join(", ")}}"
+}
+
+fn ModelRecipe.json(self) -> Text {
+  """
+    \{"recipes": [\{"name": "X", "prefix": "{if @fits_north { "" } else { "so" }}",
+      "limits": {limits_json(@common)}, "layers": [{@layers.map(limits_json).join(", ")}]}]}
+    """
+}
+
+fn ModelRecipe.faults(self, layer: Int, rows: [ModelRow]) -> List<Text> {
+  own = @layers.get(layer - 1) else return rows.map(_ => copy "not in the recipe")
+  var faults = List<Text>()
+  if rows.size != 1 {
+    faults.push(if rows.size == 0 { "missing" } else { "{rows.size} rows" })
+  }
+
+  for row in rows {
+    for at, column in columns {
+      span = own[at] else @common[at] else continue
+      cell = row.cells[at]
+      tenths = cell.replace(".", "").to_int() else {
+        faults.push("no {column}")
+        continue
+      }
+
+      offset = tenths - Int(column.id) * 10
+      if span.low is some(low) and offset < low {
+        faults.push("{column} {cell} is below {column.id}.{low}")
+      }
+
+      if span.high is some(high) and offset > high {
+        faults.push("{column} {cell} is above {column.id}.{high}")
+      }
+    }
+  }
+
+  faults
+}
+
+fn Model.findings(self, run: Str, recipe: ModelRecipe) -> List<Text> {
+  var findings = List<Text>()
+  for layer in 1..=3 {
+    rows = @rows.filter(row => row.run == run and row.layer == "{layer + 8}")
+    for fault in recipe.faults(layer, rows) { findings.push_unique("  layer {layer}: {fault}") }
+  }
+
+  for at, event in @events {
+    // An event that has a run is its own nearest.
+    is_near = @events[..at + 1].filter_map(other => copy other.run).last() == run
+      or @events[at..].filter_map(other => copy other.run).first() == run
+    if event.is_partial and is_near { findings.push("  line {event.line}: data left out") }
+  }
+
+  findings
+}
+
+fn expect_checked_as_modeled(happenings: [Happening], recipe: ModelRecipe, is_broken: Bool) {
+  (wanted, model) = (two_event_request(), modeled(happenings))
+  var expected = List<Text>()
+  for run in Set.of(model.rows.map(row => copy row.run)) {
+    if run == "north" and not recipe.fits_north {
+      expected.push("north: HOLD (no recipe)")
+      continue
+    }
+
+    var findings = model.findings(run, recipe)
+    if is_broken {
+      findings.push("  line {model.lines.size + 1}: reading stopped")
+    }
+
+    is_failed = findings.any(text => text.contains(" is ") or text.contains(" not "))
+    verdict = if is_failed { "FAIL" } else if findings.is_empty() { "PASS" } else { "HOLD" }
+    expected.append(["{run}: {verdict} (X)"] + findings)
+  }
+
+  // The model's layers 9 and 10 become 1 and 2, so that a run can be complete.
+  var log = model.lines.join("\n").replace("<U2 9>", "<U2 1>").replace("<U2 10>", "<U2 2>")
+  if is_broken { log += "\n?" }
+  outcome = write_verdicts(wanted, recipes.parse(recipe.json(), wanted.measurements()), log)
+  expect outcome.output == expected.map(line => "{line}\n").join("")
+  expect outcome.remarks == write_layers(wanted, log, :text).remarks
+
+  has_failure = expected.any(line => line.contains("FAIL"))
+  is_in_doubt = expected.is_empty()
+    or expected.any(line => line.contains("HOLD"))
+    or model.remarks.any(text => text.starts_with("warning"))
+  expect outcome.exit_code()
+    == if is_broken { 2 } else if has_failure { 4 } else if is_in_doubt { 1 } else { 0 }
+}
+
+fn complete_runs() -> List<Happening> {
+  var happenings = List<Happening>()
+  for run in RunName.all {
+    for layer in 9..=10 {
+      for event in 500..=501 {
+        happenings.push(:event(Occasion { event, run, layer, has_drifted: false }))
+      }
+    }
+  }
+
+  happenings
+}
+
+test "checking matches the model, whatever the recipe and the conversation" (
+  stretches: [List<Happening>; 3],
+  recipe: ModelRecipe,
+  is_broken: Bool,
+) {
+  expect_checked_as_modeled(stretches.flat_map(stretch => copy stretch), recipe, is_broken)
+}
+
+test "checking matches the model, whatever comes around runs that would pass" (
+  earlier: List<Happening>,
+  later: List<Happening>,
+) {
+  own: Spans = [:wide, none, none]
+  recipe = ModelRecipe { common: [:drifted, :wide, none], layers: [own, own], fits_north: true }
+  happenings = earlier + [Happening.resubscription] + complete_runs() + later
+  expect_checked_as_modeled(happenings, recipe, is_broken: false)
 }
 
 // This goes through the text that the claims stop at, from one command's output to the other's

@@ -1,5 +1,5 @@
 #!/bin/sh
-# Decodes years of work at once: 2,000 runs of 100 layers.
+# Decodes and checks years of work at once: 2,000 runs of 100 layers.
 set -eu
 
 examples=$(dirname "$0")/../examples
@@ -23,3 +23,23 @@ cmp expected out
 
 "$PROGRAM" plan "$examples/request.json" conversation.sml > out
 test ! -s out
+
+# Each run has a recipe of its own, which no other run's temperature meets.
+awk 'BEGIN {
+  printf "{\"recipes\": ["
+  for (run = 1; run <= 2000; run++) {
+    printf "%s{\"name\": \"X%d\", \"prefix\": \"R%d\",\n", (run > 1 ? "," : ""), run, run
+    printf "\"limits\": {\"temperature\": [250.%d, 250.%d], \"pressure\": [0, 0.002]},\n", run, run
+    printf "\"layers\": ["
+    for (layer = 1; layer < 100; layer++) printf "{\"thickness\": [%d, %d]},", layer, layer + 1
+    printf "{\"thickness\": [null, %d]}]}\n", run
+    printf "R%d: %s (X%d)\n", run, (run > 100 ? "PASS" : "FAIL"), run > "expected"
+    if (run <= 100) printf "  layer 100: thickness 100.5 is above %d\n", run > "expected"
+  }
+  print "]}"
+}' > recipes.json
+
+code=0
+"$PROGRAM" check "$examples/request.json" recipes.json conversation.sml > out || code=$?
+cmp expected out
+test "$code" = 4
