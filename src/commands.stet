@@ -120,6 +120,8 @@ data Decoded { runs: List<Run>, omitted: Omissions, stop_line: Int? }
 
 // Reads each run's layers, and remarks on whatever is amiss with them.
 fn read_runs(wanted: Request, log: Str, edit outcome: Outcome) -> Decoded {
+  claim every gather(message: _) returned warnings { warnings.is_empty() or outcome.has_trouble() }
+
   var gathered = Layers.new(), omitted = Omissions.new()
   replayed = replay(log, edit outcome, (line, message, current) => {
     invariant every entry: Entry {

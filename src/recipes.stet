@@ -14,12 +14,28 @@ pub type Limits = Map<VariableId, Pair>
 pub data Recipe { name: Text, common: Limits, layers: List<Limits> }
 
 pub type Recipes { by_prefix: Map<List<u8>, Recipe> = Map(), longest_prefix: Size = 0 }
+  claim every prefix, _ in @by_prefix { prefix.size <= @longest_prefix }
 
 pub data InvalidRecipes { reason: Text }
 
 // Returns the recipe with the longest prefix that the run's name starts with.
 pub fn Recipes.for_run(self, name: Str) -> read Recipe? {
+  claim (result is not none) == any prefix, _ in @by_prefix { name.bytes.starts_with(prefix) }
+  claim every prefix, recipe in @by_prefix {
+    is_longest = every other, _ in @by_prefix {
+      other.size <= prefix.size or not name.bytes.starts_with(other)
+    }
+
+    if name.bytes.starts_with(prefix) and is_longest {
+      result is some(chosen) and identical(chosen, recipe)
+    }
+  }
+
   for size in reverse 0..min(name.size, @longest_prefix) + 1 {
+    invariant every prefix, _ in @by_prefix {
+      prefix.size < size or not name.bytes.starts_with(prefix)
+    }
+
     if @by_prefix.get(name.bytes[..size]) is some(recipe) { return recipe }
   }
 

@@ -1,4 +1,6 @@
 // Passes, holds or fails a run, by comparing its table with its recipe.
+part conformity, proofs/grouping
+
 import decimal { Unbounded }
 import printf
 import ./items { Value }
@@ -32,15 +34,21 @@ pub fn Judgment.verdict(self) -> Verdict {
 
 // The worst of the verdicts. With no runs, there's nothing to pass.
 pub fn overall(judgments: [Judgment]) -> Verdict {
+  claim (result == :failed) == any judgment in judgments { judgment.verdict() == :failed }
+  claim (result == :passed)
+    == (judgments.size > 0 and every judgment in judgments { judgment.verdict() == :passed })
+
   given = judgments.map(judgment => judgment.verdict())
   if given.has(:failed) { return :failed }
   if given.is_empty() or given.has(:held) { :held } else { :passed }
 }
 
-fn is_failure(finding: Finding) -> Bool {
-  match finding {
-    :layer(_, :not_in_recipe | :below(_, _, _) | :above(_, _, _)) => true
-    :layer(_, :missing | :several_rows(_) | :no_value(_)) | :left_out(_) | :stopped(_) => false
+fn is_failure(finding: Finding) -> Bool { finding is :layer(_, fault) and fault.is_failure() }
+
+fn Fault.is_failure(self) -> Bool {
+  match self {
+    :not_in_recipe | :below(_, _, _) | :above(_, _, _) => true
+    :missing | :several_rows(_) | :no_value(_) => false
   }
 }
 
@@ -51,6 +59,19 @@ pub fn judge(
   omitted_lines: [Int],
   stop_line: Int?,
 ) -> Judgment {
+  claim result.run == run.name and result.recipe == fitting?.name
+
+  // A run passes exactly when it follows its recipe, with nothing left out and no error.
+  claim (result.verdict() == :passed)
+    == (fitting is some(recipe)
+      and follows(run.rows, recipe, columns)
+      and omitted_lines.is_empty()
+      and stop_line is none)
+
+  // It fails exactly when one of its rows breaks the recipe, whatever else is in doubt.
+  claim (result.verdict() == :failed)
+    == (fitting is some(recipe) and any_breaks(run.rows, recipe, columns))
+
   recipe = fitting else return Judgment { run: run.name, recipe: none, findings: [] }
   var findings = layer_findings(run.rows, recipe, columns)
   findings.append(omitted_lines.map(line => Finding.left_out(line)))
@@ -59,29 +80,63 @@ pub fn judge(
 }
 
 fn layer_findings(rows: [Row], recipe: Recipe, columns: [Variable]) -> List<Finding> {
+  claim result.is_empty() == follows(rows, recipe, columns)
+  claim result.any(is_failure) == any_breaks(rows, recipe, columns)
+
+  by_layer = rows_by_layer(rows, recipe.layers.size)
+  numbers = by_layer.keys().sorted()
+  var findings = List<Finding>()
+  for at, layer in numbers {
+    invariant findings.is_empty()
+      == every done in numbers[..at] { is_one_good_row(by_layer[done], recipe, columns) }
+    invariant findings.any(is_failure)
+      == any done in numbers[..at] { any_breaks(by_layer[done], recipe, columns) }
+
+    faults = layer_faults(layer, by_layer[layer], recipe, columns)
+    findings.append(faults.map(fault => Finding.layer(layer, fault)))
+  }
+
+  proof judged_by_layer(rows, by_layer, recipe, columns)
+  findings
+}
+
+// Each of the recipe's layers has an entry, even if it has no rows.
+fn rows_by_layer(rows: [Row], layer_count: Size) -> Map<i128, List<Row>> {
+  claim is_grouped(rows, result, layer_count)
+
   var by_layer = rows.group_by(row => row.layer)
-  for at in 0..recipe.layers.size { _ = by_layer.get_or_insert(at + 1, []) }
-  by_layer.keys().sorted().flat_map(layer => {
-    layer_faults(layer, by_layer[layer], recipe, columns).map(fault => Finding.layer(layer, fault))
-  })
+  for at in 0..layer_count {
+    invariant is_grouped(rows, by_layer, at)
+
+    _ = by_layer.get_or_insert(at + 1, [])
+  }
+
+  by_layer
 }
 
 fn layer_faults(layer: i128, rows: [Row], recipe: Recipe, columns: [Variable]) -> List<Fault> {
+  proved require every row in rows { row.layer == layer }
+  proved require rows.size > 0 or 1 <= layer <= recipe.layers.size
+  claim result.is_empty() == is_one_good_row(rows, recipe, columns)
+  claim result.any(fault => fault.is_failure()) == any_breaks(rows, recipe, columns)
+
   if layer < 1 or layer > recipe.layers.size { return [:not_in_recipe] }
   if rows.is_empty() { return [:missing] }
 
-  own = recipe.layers[Int(layer) - 1]
-  var faults: List<Fault> = if rows.size > 1 { [:several_rows(rows.size)] } else { [] }
-  for row in rows {
-    for column in columns {
-      pair = own.get(column.id) else recipe.common.get(column.id) else continue
-      if cell_fault(column.name, row.cells.get(column.id), pair) is some(fault) {
-        faults.push(fault)
-      }
-    }
-  }
+  count: List<Fault> = if rows.size > 1 { [:several_rows(rows.size)] } else { [] }
+  count + rows.flat_map(row => row_faults(row, recipe, columns))
+}
 
-  faults
+fn row_faults(row: Row, recipe: Recipe, columns: [Variable]) -> List<Fault> {
+  require 1 <= row.layer <= recipe.layers.size
+  claim result.is_empty() == meets(row, recipe, columns)
+  claim result.any(fault => fault.is_failure()) == breaks(row, recipe, columns)
+
+  own = recipe.layers[Int(row.layer) - 1]
+  columns.filter_map(column => {
+    pair = try (own.get(column.id) else recipe.common.get(column.id))
+    cell_fault(column.name, row.cells.get(column.id), pair)
+  })
 }
 
 fn cell_fault(name: Str, cell: read Value?, pair: Pair) -> Fault? {
