@@ -28,6 +28,8 @@ pub data Outcome {
 
 pub fn Outcome.exit_code(self) -> u8 {
   claim (result != 0) == (@has_trouble() or @verdict is some(:held | :failed))
+  claim (result == 2) == @has_error()
+  claim (result == 4) == (@verdict == :failed and not @has_error())
 
   code = @remarks.map(remark => remark.severity.exit_code).max() else 0
   if @verdict is some(verdict) and not @has_error() { max(code, verdict.exit_code) } else { code }
@@ -103,6 +105,22 @@ pub fn write_layers(wanted: Request, log: Str, style: Style) -> Outcome {
 
 // Writes each run's verdict and findings.
 pub fn write_verdicts(wanted: Request, known: Recipes, log: Str) -> Outcome {
+  // Whatever the log, a run is only written as passed if it may be released.
+  claim before verdicts.write(judgment) {
+    if judgment.verdict() == :passed {
+      last read_runs returned found and any run in found.runs {
+        run.name == judgment.run and is_releasable(run, wanted, known, found)
+      }
+    }
+  }
+
+  // All is well only if there are runs, and every one of them may be released.
+  claim if result.exit_code() == 0 {
+    last read_runs returned found
+      and found.runs.size > 0
+      and every run in found.runs { is_releasable(run, wanted, known, found) }
+  }
+
   var outcome = Outcome {}
   decoded = read_runs(wanted, log, edit outcome)
   columns = wanted.measurements()
@@ -118,9 +136,17 @@ pub fn write_verdicts(wanted: Request, known: Recipes, log: Str) -> Outcome {
 
 data Decoded { runs: List<Run>, omitted: Omissions, stop_line: Int? }
 
+spec fn is_releasable(run: Run, wanted: Request, known: Recipes, decoded: Decoded) -> Bool {
+  known.for_run(run.name) is some(recipe)
+    and verdicts.follows(run.rows, recipe, wanted.measurements())
+    and decoded.stop_line is none
+    and every line: Int { not decoded.omitted.counts(run.name, line) }
+}
+
 // Reads each run's layers, and remarks on whatever is amiss with them.
 fn read_runs(wanted: Request, log: Str, edit outcome: Outcome) -> Decoded {
   claim every gather(message: _) returned warnings { warnings.is_empty() or outcome.has_trouble() }
+  claim outcome.has_error() == ((old outcome).has_error() or result.stop_line is not none)
 
   var gathered = Layers.new(), omitted = Omissions.new()
   replayed = replay(log, edit outcome, (line, message, current) => {
@@ -155,7 +181,13 @@ spec fn reports(wanted: Request, current: Setup, message: Message, entry: Entry)
     and decode.measures(wanted, current, event, entry.variable, entry.value)
 }
 
-// Adds an event's measurements if it's a requested one, and returns the warnings about it.
+spec fn is_placed(wanted: Request, current: Setup, message: Message, run: Text) -> Bool {
+  protocol.event_in(message) is some(event)
+    and wanted.links.has(event.id)
+    and any layer: i128 { decode.is_about(wanted, current, event, run, layer) }
+}
+
+// Records a requested event's measurements and omissions, and returns the warnings about it.
 fn gather(
   edit gathered: Layers,
   edit omitted: Omissions,
@@ -184,6 +216,25 @@ fn gather(
         }
       }
   }
+
+  // An event that goes into a table is recorded under its run, and as partial exactly if it is.
+  claim every run: Text {
+    if is_placed(wanted, current, message, run) {
+      any Omissions.add_placed(_, at, name, is_partial) returned _ {
+        at == line
+          and name == run
+          and protocol.event_in(message) is some(event)
+          and is_partial == decode.leaves_out(wanted, current, event)
+      }
+    }
+  }
+
+  // Any other is recorded as left out whole, unless it's known not to be requested.
+  claim (Omissions.add_placed called) == any run: Text { is_placed(wanted, current, message, run) }
+  claim before Omissions.add_unplaced(_, at) { at == line }
+  claim (Omissions.add_unplaced never called)
+    == ((Omissions.add_placed called)
+      or (protocol.event_in(message) is some(event) and not wanted.links.has(event.id)))
 
   proof if message.is_in_range() and protocol.event_in(message) is some(sent) {
     decode.measurements_fit(wanted, current, sent)

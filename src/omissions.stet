@@ -2,17 +2,36 @@
 
 pub type Omissions {
   by_run: Map<Text, List<Int>>,
-  latest_run: Text? = none,  // The run of the latest event that went into a table.
-  unplaced: List<Int> = [],  // The lines of the events since that one.
+  pub readonly latest_run: Text? = none,  // The run of the latest event that went into a table.
+  pub readonly unplaced: List<Int> = [],  // The lines of the events since that one.
+}
+  claim if @latest_run is some(run) {
+    every line in @unplaced { @counts(run, line) }
+  }
+
+pub spec fn Omissions.counts(self, run: Text, line: Int) -> Bool {
+  @by_run.get(run) is some(lines) and lines.has(line)
 }
 
 pub fn Omissions.new() -> Omissions { Omissions { by_run: Map() } }
 
 // The lines of the events that count against a run, in order.
-pub fn Omissions.against(self, run: Str) -> List<Int> { @by_run.get(run) else [] }
+pub fn Omissions.against(self, run: Str) -> List<Int> {
+  claim every line: Int { result.has(line) == @counts(run, line) }
+
+  @by_run.get(run) else []
+}
 
 // Takes in an event that went into a run's table.
 pub fn Omissions.add_placed(edit self, line: Int, run: Str, is_partial: Bool) {
+  claim @latest_run == run and @unplaced.is_empty()
+  claim every name: Text {
+    every at: Int {
+      is_new = name == run and ((old @unplaced).has(at) or (is_partial and at == line))
+      @counts(name, at) == ((old self).counts(name, at) or is_new)
+    }
+  }
+
   if @latest_run != run {
     if not @unplaced.is_empty() { @by_run.get_or_insert(run, []).extend(@unplaced) }
     @latest_run = run
@@ -24,6 +43,13 @@ pub fn Omissions.add_placed(edit self, line: Int, run: Str, is_partial: Bool) {
 
 // Takes in an event that was left out whole. It could belong to the run before it or the one after.
 pub fn Omissions.add_unplaced(edit self, line: Int) {
+  claim @latest_run == old @latest_run and @unplaced == old @unplaced + [line]
+  claim every name: Text {
+    every at: Int {
+      @counts(name, at) == ((old self).counts(name, at) or (@latest_run == name and at == line))
+    }
+  }
+
   if @latest_run is some(run) { @by_run.get_or_insert(run, []).push(line) }
   @unplaced.push(line)
 }
