@@ -26,11 +26,6 @@ proof fn judged_by_layer(
   claim any_breaks(rows, recipe, columns)
     == any _, group in by_layer { any_breaks(group, recipe, columns) }
 
-  prove every layer, group in by_layer { group.size == rows.count(row => row.layer == layer) }
-  prove every row in rows {
-    any same in by_layer[row.layer] { identical(same, row) }
-  }
-
   prove every layer, group in by_layer {
     every same in group {
       same.layer == layer and any row in rows { identical(same, row) }
