@@ -1,8 +1,8 @@
 # Coating Chamber Report Negotiator
 
-`coating` writes the SECS-II messages that subscribe to a coating chamber's measurements, and
-decodes its event reports into a table of layers for each run. It works on text files, and your host
-software does the sending.
+`coating` writes the SECS-II messages that subscribe to a coating chamber's measurements, decodes
+its event reports into a table of layers for each run, and checks each run against its recipe. It
+works on text files, and your host software does the sending.
 
     stet release -o out/coating
 
@@ -64,12 +64,48 @@ layer  temperature (C)  pressure (Pa)  thickness (nm)
 
 Notes and warnings go to standard error. `--csv` prints one CSV table of all the runs.
 
+## Checking
+
+    out/coating check examples/request.json examples/recipes.json examples/conversation.sml
+
+```text
+AR-0412: HOLD (AR2)
+  layer 1: no thickness
+  layer 2: missing
+AR-0413: FAIL (AR2)
+  layer 2: no temperature
+  layer 2: no pressure
+  layer 2: no thickness
+  layer 3: not in the recipe
+  line 41: data left out
+```
+
+This reads the conversation as `decode` does, with the same notes, warnings and errors, and gives
+each run a verdict. FAIL outranks HOLD, and no findings means PASS. A run that no recipe fits gets
+only `ZZ-1: HOLD (no recipe)`.
+
+| Finding | When | Makes it |
+|-|-|-|
+| `layer 3: not in the recipe` | That's the layer's only finding. | FAIL |
+| `layer 2: missing` | A recipe's layer has no row. | HOLD |
+| `layer 2: 3 rows` | It has several. They're all checked. | HOLD |
+| `layer 2: no pressure` | A row lacks a variable that has a pair, even of nulls. | HOLD |
+| `layer 2: thickness 34.1 is above 34` | Likewise `is below`. | FAIL |
+| `line 9: data left out` | One of the run's events had a report or a variable left out, even if others fill the row. Or one beside them was left out whole (see "Limits"). | HOLD |
+| `line 12: reading stopped` | After an error, for every run. | HOLD |
+
+Layer findings come first, by layer number: the count of rows, and then row by row, in column order.
+Line findings follow by line number, with the stop last. A run's identical findings are printed once.
+
+## Exit codes
+
 | Exit code | Meaning |
 |-|-|
 | 0 | All is well. |
-| 1 | There are warnings, such as a report that was left out or a request with no reply. |
-| 2 | An input can't be read or understood. `decode` still prints the layers before that point. |
+| 1 | There are warnings, such as a report that was left out or a request with no reply. For `check`, it also means that a run is held, or that there are no runs. |
+| 2 | An input can't be read or understood. `decode` still prints the layers before that point, and `check` their verdicts. |
 | 3 | The output couldn't be written. |
+| 4 | A run fails its check. Codes 2 and 3 come before this one, and it comes before 1. |
 
 ## The files
 
@@ -81,6 +117,17 @@ Notes and warnings go to standard error. `--csv` prints one CSV table of all the
   event's reports have to include the run and the layer.
 - Ids are written as U4, unless you add some of
   `"id_types": {"data": "U1", "event": "U2", "report": "U2", "variable": "U2"}`.
+
+**The recipes** are JSON, as in [examples/recipes.json](examples/recipes.json). Each has a `name`, a
+`prefix`, its `layers` and optional `limits`.
+- A run gets the recipe with the longest prefix that its name starts with. An empty one fits every run.
+- Layers count from 1. The `limits` apply to each, but a layer's own pair replaces that variable's
+  common one.
+- A pair is the lowest and highest allowed value, with `null` for no bound. Decimals are compared as
+  written, without rounding: 1.45E+01 equals 14.5, and 14.5000001 is above it.
+- The file is refused, with exit code 2 and no output, for an unknown or missing field, no recipes, a
+  repeated prefix, no layers, a low above its high, a bound that F8 can't hold, or a limit on anything
+  but a column of an I, U or F type.
 
 **The conversation** is both sides' messages in order, as SML, as in
 [examples/conversation.sml](examples/conversation.sml). `-` reads it from standard input.
@@ -123,12 +170,16 @@ waits until its reply (the next function) or an S2F0 comes that has its number, 
   close one that lacks its own, if no `/*` comes between.
 - Every requested event has to carry the run and the layer. They're never carried over from an
   earlier event, since one may have been lost.
+- An event that was left out whole has no known run. `check` counts it against the runs of the nearest
+  events before and after it that went into a table. If it was really about another run, as it may be
+  when runs are interleaved, that run can still pass.
 - Ids have to be numbers, and can't be negative.
 - An unlink of a requested event is always taken to be temporary (see "After an unlink").
 - Linking an event is taken to disable it, as the standard says. If your chamber leaves it enabled,
   a plan may unlink it with no disable first, or wrongly note it as disabled.
 - A gap in a run's layer numbers gets no warning by itself, so a layer whose events never reached
-  the conversation goes unmentioned. Empty text is a measurement like any other.
+  the conversation goes unmentioned by `decode`. `check` finds it if the recipe has it. A run with no
+  usable event gets no table and no verdict. Empty text is a measurement like any other.
 - The CSV is for programs. For a spreadsheet, import it as UTF-8, with the run as text, or it may
   garble a unit such as °C, and read the run 0012 as 12.
 - Time grows with the square of the number of unanswered S2F33s, S2F35s and S2F37s, so tens of
@@ -191,8 +242,23 @@ waits until its reply (the next function) or an S2F0 comes that has its number, 
 - If a requested event is left out, or one of its reports or disputed variables is, there's a
   warning, and the exit code that's worked out isn't 0.
 
+**Checking** ([conformity.stet](src/conformity.stet), [verdicts.stet](src/verdicts.stet),
+[omissions.stet](src/omissions.stet), [commands.stet](src/commands.stet))
+- Of the recipes that were read, a run gets the one with the longest prefix that fits, if any does.
+- A run passes exactly when it has just its recipe's layers, one row each, with every limited value
+  present and within its limits, no left-out data counts against it, and there was no error.
+- It fails exactly when it has a recipe, and a layer outside that or a value outside its limits.
+  Which of two decimals is larger is left to Stet's library, and is only tested.
+- An event with a report or a variable left out counts against its own run. One that's left out whole
+  counts against the runs of the last and the next event to go into a table. No other event counts,
+  and no later one takes that back.
+- The exit code that's worked out is 0 only if there are runs, and they all pass.
+
 ### Only tested
 
+- Reading the recipes' JSON, including each refusal, and comparing decimals.
+- Which findings a held or failed run gets, their order and wording, and the verdict's own line.
+- That `check` has `decode`'s values and remarks. Both get them from one function.
 - Reading the request's JSON, and reading and writing SML, apart from the values' ranges. That
   includes which number some digits stand for, refusing a float that's too small for its type, and
   that a comment never runs on into a later one.
@@ -212,6 +278,7 @@ Most of those are tested against models, on generated input. A strict chamber ta
 drawn requests and drawn setups, cut short at every step, and with the request changed in between.
 A plain decoder gives the same tables and warnings for drawn conversations, which have unlinks,
 deletions, refusals, late replies, three events, two runs, repeated layers and damaged reports. A
-plain list pairs and numbers drawn requests of several kinds in the same way. One script decodes
-200,000 layers (27 MB), which takes under a second and about 180 MB. Another reads 200,000 S2F41s,
-answered or not, which takes under a second too.
+plain checker gives the same verdicts and findings for those, with drawn recipes. A plain list pairs
+and numbers drawn requests of several kinds in the same way. One script decodes 200,000 layers
+(27 MB), which takes under a second and about 180 MB, and checks them against 2,000 recipes in about
+a second. Another reads 200,000 S2F41s, answered or not, which takes under a second.
