@@ -105,12 +105,13 @@ pub fn write_layers(wanted: Request, log: Str, style: Style) -> Outcome {
 
 // Writes each run's verdict and findings.
 pub fn write_verdicts(wanted: Request, known: Recipes, log: Str) -> Outcome {
-  // Whatever the log, a run is only written as passed if it may be released.
+  // Whatever the log, a run passes exactly if it may be released, and fails if it breaks its
+  // recipe.
   claim before verdicts.write(judgment) {
-    if judgment.verdict() == :passed {
-      last read_runs returned found and any run in found.runs {
-        run.name == judgment.run and is_releasable(run, wanted, known, found)
-      }
+    last read_runs returned found and any run in found.runs {
+      run.name == judgment.run
+        and (judgment.verdict() == :passed) == is_releasable(run, wanted, known, found)
+        and (judgment.verdict() == :failed) == breaks_recipe(run, wanted, known)
     }
   }
 
@@ -141,6 +142,11 @@ spec fn is_releasable(run: Run, wanted: Request, known: Recipes, decoded: Decode
     and verdicts.follows(run.rows, recipe, wanted.measurements())
     and decoded.stop_line is none
     and every line: Int { not decoded.omitted.counts(run.name, line) }
+}
+
+spec fn breaks_recipe(run: Run, wanted: Request, known: Recipes) -> Bool {
+  known.for_run(run.name) is some(recipe)
+    and verdicts.any_breaks(run.rows, recipe, wanted.measurements())
 }
 
 // Reads each run's layers, and remarks on whatever is amiss with them.
@@ -218,6 +224,7 @@ fn gather(
   }
 
   // An event that goes into a table is recorded under its run, and as partial exactly if it is.
+  claim Omissions.add_placed.calls.size <= 1
   claim every run: Text {
     if is_placed(wanted, current, message, run) {
       any Omissions.add_placed(_, at, name, is_partial) returned _ {
