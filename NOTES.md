@@ -1,9 +1,10 @@
 # Notes
 
 ## Open questions for the owner
-- **Should a finding spell an integer as the log does, or as `decode` does?** It follows `decode`,
-  so `0x1F` and `+031` are both 31, and the finding matches the table. Events that spell one integer
-  in two ways share a row, so it may have no one spelling. Floats and bounds are kept as written.
+- **With `--run`, whose warning is one about an event that was left out whole?** It has no known run,
+  and hiding it could break rule 6. So it's printed if the event is beside or between that run's
+  events. The rest get one note, which doesn't change the exit code. Printing them all would be
+  stricter, but then one bad event would make every later run exit with 1.
 
 ## Rules that must always hold
 1. A definition takes effect only when the chamber accepts it.
@@ -25,6 +26,9 @@
     present and within its limits.
 14. No run passes after an error, or with left-out data counted against it.
 15. `check` judges exactly the values that `decode` shows.
+16. With `--run`, no other run's rows or verdict are printed.
+17. With `--run`, another run's verdict never changes the exit code.
+18. Without `--run`, no run and no warning is hidden.
 
 ## Other rules
 Planning:
@@ -67,6 +71,7 @@ Decoding:
   A signed float loses a bare point before its exponent there, so -5.E+01 is written as -5E+01.
 
 Checking:
+- A finding spells an integer as `decode` shows it, so 0x1F is 31. Floats and bounds are as written.
 - A prefix is matched exactly, with its case. A run that's an integer is matched as `decode` shows it.
 - The run and the layer aren't columns, so they can't have limits.
 - F8 can't hold a bound that's too large for it, or so small that it could only be zero. A bound may
@@ -74,3 +79,8 @@ Checking:
 - A name that one JSON object has twice is refused. Two recipes may have the same name.
 - An event whose run is known, but not its layer, is left out whole. So is one with no readable id.
 - A control character in a name is printed as U+FFFD, so that no name can forge a verdict's line.
+
+One run alone:
+- A run's table, verdict and findings are the same with `--run` as without it.
+- The name is the one in the log, without the `'` or the U+FFFD that printing may put in. One that
+  looks like an option is written as `--run=-north`. If `--run` is given twice, the last one counts.
