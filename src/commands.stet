@@ -9,6 +9,7 @@ import ./recipes { Recipes }
 import ./request { Request }
 import ./setup { Setup }
 import ./sml { Message, SyntaxError }
+import ./subjects { Subject, Timeline }
 import ./tables { Style }
 import ./verdicts { Verdict }
 
@@ -18,7 +19,7 @@ pub table Severity | exit_code: u8 {
   error            | 2
 }
 
-pub data Remark { severity: Severity, text: Text }
+pub data Remark { severity: Severity, text: Text, subject: Subject }
 
 pub data Outcome {
   output: Text = "",
@@ -39,8 +40,8 @@ spec fn Outcome.has_trouble(self) -> Bool {
   any remark in @remarks { remark.severity != :note }
 }
 
-fn Outcome.remark(edit self, severity: Severity, text: Str) {
-  @remarks.push(Remark { severity, text })
+fn Outcome.remark(edit self, severity: Severity, text: Str, subject: Subject = :conversation) {
+  @remarks.push(Remark { severity, text, subject })
 }
 
 fn Outcome.has_error(self) -> Bool { @remarks.any(remark => remark.severity == :error) }
@@ -53,7 +54,7 @@ pub fn write_plan(wanted: Request, log: Str) -> Outcome {
   }
 
   var outcome = Outcome {}
-  history = replay(log, edit outcome, (_, _, _) => []).history
+  history = replay(log, edit outcome, (_, _, _) => Warnings {}).history
   if outcome.has_error() { return outcome }
 
   planned = plan.make(wanted, history.setup)
@@ -95,7 +96,9 @@ pub fn write_layers(wanted: Request, log: Str, style: Style) -> Outcome {
   }
 
   // A warning about any event shows in the exit code.
-  claim every gather(message: _) returned warnings { warnings.is_empty() or result.has_trouble() }
+  claim every gather(message: _) returned warnings {
+    warnings.texts.is_empty() or result.has_trouble()
+  }
 
   var outcome = Outcome {}
   runs = read_runs(wanted, log, edit outcome).runs
@@ -135,7 +138,7 @@ pub fn write_verdicts(wanted: Request, known: Recipes, log: Str) -> Outcome {
   outcome
 }
 
-data Decoded { runs: List<Run>, omitted: Omissions, stop_line: Int? }
+data Decoded { runs: List<Run>, omitted: Omissions, timeline: Timeline, stop_line: Int? }
 
 spec fn is_releasable(run: Run, wanted: Request, known: Recipes, decoded: Decoded) -> Bool {
   known.for_run(run.name) is some(recipe)
@@ -151,16 +154,19 @@ spec fn breaks_recipe(run: Run, wanted: Request, known: Recipes) -> Bool {
 
 // Reads each run's layers, and remarks on whatever is amiss with them.
 fn read_runs(wanted: Request, log: Str, edit outcome: Outcome) -> Decoded {
-  claim every gather(message: _) returned warnings { warnings.is_empty() or outcome.has_trouble() }
+  claim every gather(message: _) returned warnings {
+    warnings.texts.is_empty() or outcome.has_trouble()
+  }
+
   claim outcome.has_error() == ((old outcome).has_error() or result.stop_line is not none)
 
-  var gathered = Layers.new(), omitted = Omissions.new()
+  var gathered = Layers.new(), omitted = Omissions.new(), timeline = Timeline.new()
   replayed = replay(log, edit outcome, (line, message, current) => {
     invariant every entry: Entry {
       if gathered.holds(entry) { decode.fits_column(wanted, entry.variable, entry.value) }
     }
 
-    gather(edit gathered, edit omitted, wanted, current, line, message)
+    gather(edit gathered, edit omitted, edit timeline, wanted, current, line, message)
   })
 
   runs = gathered.runs()
@@ -169,7 +175,8 @@ fn read_runs(wanted: Request, log: Str, edit outcome: Outcome) -> Decoded {
     for row in run.rows {
       missing = columns.filter(column => not row.cells.has(column.id)).map(column => column.name)
       if missing.is_empty() { continue }
-      outcome.remark(:warning, "run {run.name}, layer {row.layer} has no {missing.join(" or ")}")
+      text = "run {run.name}, layer {row.layer} has no {missing.join(" or ")}"
+      outcome.remark(:warning, text, :run(run.name))
     }
   }
 
@@ -177,7 +184,7 @@ fn read_runs(wanted: Request, log: Str, edit outcome: Outcome) -> Decoded {
     outcome.remark(:note, "the requested events reported no layers")
   }
 
-  Decoded { runs, omitted, stop_line: replayed.stop_line }
+  Decoded { runs, omitted, timeline, stop_line: replayed.stop_line }
 }
 
 spec fn reports(wanted: Request, current: Setup, message: Message, entry: Entry) -> Bool {
@@ -193,15 +200,19 @@ spec fn is_placed(wanted: Request, current: Setup, message: Message, run: Text) 
     and any layer: i128 { decode.is_about(wanted, current, event, run, layer) }
 }
 
+// The warnings about one event.
+data Warnings { texts: List<Text> = [], subject: Subject = :conversation }
+
 // Records a requested event's measurements and omissions, and returns the warnings about it.
 fn gather(
   edit gathered: Layers,
   edit omitted: Omissions,
+  edit timeline: Timeline,
   wanted: Request,
   current: Setup,
   line: Int,
   message: Message,
-) -> List<Text> {
+) -> Warnings {
   claim every entry: Entry {
     gathered.holds(entry)
       == ((old gathered).holds(entry) or reports(wanted, current, message, entry))
@@ -214,7 +225,7 @@ fn gather(
   }
 
   // With no warning, the event wasn't requested, or else it has a place and nothing is left out.
-  claim if result.is_empty() {
+  claim if result.texts.is_empty() {
     protocol.event_in(message) is some(event)
       and if wanted.links.has(event.id) {
         not decode.leaves_out(wanted, current, event) and any run: Text {
@@ -250,20 +261,22 @@ fn gather(
   var warnings = List<Text>()
   sample = {
     event = protocol.read_event(message)
-    if not wanted.links.has(event.id) { return [] }
+    if not wanted.links.has(event.id) { return Warnings {} }
     decode.sample(wanted, current, event, edit warnings)
   } catch rejected {
     omitted.add_unplaced(line)
-    return warnings + ["the event was left out: {rejected.reason}"]
+    warnings.push("the event was left out: {rejected.reason}")
+    return Warnings { texts: warnings, subject: :unplaced(line, timeline.placed_count) }
   }
 
   // Each warning so far is about a report or a variable that was left out.
   omitted.add_placed(line, sample.run, is_partial: not warnings.is_empty())
+  timeline.add(sample.run)
   if gathered.add(sample) == :conflicts {
     warnings.push("run {sample.run}, layer {sample.layer} has new values, so it gets another row")
   }
 
-  warnings
+  Warnings { texts: warnings, subject: :run(sample.run) }
 }
 
 data Replayed { history: Conversation, stop_line: Int? }
@@ -273,14 +286,15 @@ data Replayed { history: Conversation, stop_line: Int? }
 fn replay(
   log: Str,
   edit outcome: Outcome,
-  on_event: fn(Int, Message, Setup) -> List<Text>,
+  on_event: fn(Int, Message, Setup) -> Warnings,
 ) -> Replayed {
   var reader = sml.Reader.new(log), history = Conversation.new()
   {
     while reader.next() is some(message) {
       if protocol.is_event(message) {
-        for warning in on_event(reader.line, message, history.setup) {
-          outcome.remark(:warning, "line {reader.line}: {warning}")
+        warnings = on_event(reader.line, message, history.setup)
+        for text in warnings.texts {
+          outcome.remark(:warning, "line {reader.line}: {text}", warnings.subject)
         }
       } else if history.hear(reader.line, message) is some(refusal) {
         outcome.remark(:note, "{refusal.request} was refused: {refusal.reason}")
