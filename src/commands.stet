@@ -87,7 +87,8 @@ pub fn write_plan(wanted: Request, log: Str) -> Outcome {
 }
 
 // Writes a table of layers for each run. After an error, it has the layers from before that.
-pub fn write_layers(wanted: Request, log: Str, style: Style) -> Outcome {
+// With `only`, it's just for the run of that name.
+pub fn write_layers(wanted: Request, log: Str, style: Style, only: Text? = none) -> Outcome {
   // Whatever the log, each value in a table has its column's type, and is in that type's range.
   claim before tables.write(runs, _, _) {
     every entry: Entry {
@@ -101,13 +102,13 @@ pub fn write_layers(wanted: Request, log: Str, style: Style) -> Outcome {
   }
 
   var outcome = Outcome {}
-  runs = read_runs(wanted, log, edit outcome).runs
+  runs = select(read_runs(wanted, log, edit outcome), only, edit outcome).runs
   outcome.output = tables.write(runs, wanted.measurements(), style)
   outcome
 }
 
-// Writes each run's verdict and findings.
-pub fn write_verdicts(wanted: Request, known: Recipes, log: Str) -> Outcome {
+// Writes each run's verdict and findings. With `only`, it's just for the run of that name.
+pub fn write_verdicts(wanted: Request, known: Recipes, log: Str, only: Text? = none) -> Outcome {
   // Whatever the log, a run passes exactly if it may be released, and fails if it breaks its
   // recipe.
   claim before verdicts.write(judgment) {
@@ -126,7 +127,7 @@ pub fn write_verdicts(wanted: Request, known: Recipes, log: Str) -> Outcome {
   }
 
   var outcome = Outcome {}
-  decoded = read_runs(wanted, log, edit outcome)
+  decoded = select(read_runs(wanted, log, edit outcome), only, edit outcome)
   columns = wanted.measurements()
   judgments = decoded.runs.map(run => {
     omitted_lines = decoded.omitted.against(run.name)
@@ -150,6 +151,32 @@ spec fn is_releasable(run: Run, wanted: Request, known: Recipes, decoded: Decode
 spec fn breaks_recipe(run: Run, wanted: Request, known: Recipes) -> Bool {
   known.for_run(run.name) is some(recipe)
     and verdicts.any_breaks(run.rows, recipe, wanted.measurements())
+}
+
+// Keeps just the named run, and the remarks that concern it. With no name, it keeps everything.
+fn select(take decoded: Decoded, only: Text?, edit outcome: Outcome) -> Decoded {
+  name = only else return decoded
+  var hidden_line: Int? = none
+  for remark in outcome.remarks {
+    if remark.subject is :unplaced(line, _)
+        and not decoded.timeline.concerns(remark.subject, name) {
+      hidden_line = line
+    }
+  }
+
+  outcome.remarks.retain(remark => decoded.timeline.concerns(remark.subject, name))
+
+  // Even one that's far from this run's events could have been its own, so it mustn't go untold.
+  if hidden_line is some(line) {
+    outcome.remark(
+      :note,
+      "events with no known run were left out elsewhere, the last on line {line}",
+    )
+  }
+
+  decoded.runs.retain(run => run.name == name)
+  if decoded.runs.is_empty() { outcome.remark(:warning, "no run is named \"{name}\"") }
+  decoded
 }
 
 // Reads each run's layers, and remarks on whatever is amiss with them.

@@ -9,16 +9,23 @@ import ./request { Request }
 // Subscribes to a coating chamber's measurements, decodes its event reports and checks its runs.
 type Command =
   | plan(request: cli.File, conversation: cli.FileOrDash?)  // write the messages to send
-  // print each run's layers
+  // print each run's layers, or with --run NAME just one's
   | decode(request: cli.File, conversation: cli.FileOrDash, DecodeOptions)
-  // pass, hold or fail each run against its recipe
-  | check(request: cli.File, recipes: cli.File, conversation: cli.FileOrDash)
+  // pass, hold or fail each run against its recipe, or with --run NAME just one
+  | check(request: cli.File, recipes: cli.File, conversation: cli.FileOrDash, CheckOptions)
 
 data DecodeOptions {
-  csv: Bool,  // print one CSV table of all the runs
+  csv: Bool,   // print one CSV table of all the runs
+  run: Text?,  // print only the table and the warnings of the run with exactly this name
+}
+
+data CheckOptions {
+  run: Text?,  // print only the verdict and the warnings of the run with exactly this name
 }
 
 Command is cli.Cli
+DecodeOptions is cli.Cli { run as "--run NAME" }
+CheckOptions is cli.Cli { run as "--run NAME" }
 
 type BadFile { message: Text }
 
@@ -46,10 +53,12 @@ fn run(command: Command) -> Outcome {
       read_request(wanted),
       read_log(log),
       if options.csv { :csv } else { :text },
+      options.run,
     )
-    :check(request_file, recipes_file, log) => {
+    :check(request_file, recipes_file, log, options) => {
       wanted = read_request(request_file)
-      commands.write_verdicts(wanted, read_recipes(recipes_file, wanted), read_log(log))
+      known = read_recipes(recipes_file, wanted)
+      commands.write_verdicts(wanted, known, read_log(log), options.run)
     }
   }
 }

@@ -530,9 +530,12 @@ test "decode matches a model that only remembers the last accepted layout" (
   })
 }
 
-// Checks a conversation in which these lines start at line 7. The remarks have to be decode's.
+// A conversation in which these lines start at line 7.
+fn log_of(lines: [Text]) -> Text { subscription() + "\n\n\n" + lines.join("") }
+
+// Checks a conversation with these lines. The remarks have to be decode's.
 fn expect_verdicts(lines: [Text], exit_code: u8, printed: [Str]) {
-  log = subscription() + "\n\n\n" + lines.join("")
+  log = log_of(lines)
   expect run_command("check request.json recipes.json -", input: log) == CommandResult {
     exit_code,
     stdout: printed.map(line => "{line}\n").join(""),
@@ -684,4 +687,153 @@ test "nothing is checked if any recipe has a fault" with scenarios {
       input: subscription() + good_run("AR-1"),
     ) == CommandResult { exit_code: 2, stderr }
   })
+}
+
+// AR-1 fails, AR-2 passes, and AR-20 is held, in between AR-2's two layers.
+fn three_runs() -> Text {
+  log_of([
+    measured("AR-1", 1, "250.0 0.0021 14.0"),
+    measured("AR-1", 2, "250.2 0.0022 33.0"),
+    measured("AR-1", 2, "250.2 0.0022 34.1"),
+    measured("AR-2", 1, "249.8 0.0020 14.2"),
+    measured("AR-20", 1, "251.0 0.0024 13.9"),
+    layer_event("AR-20", 2, "<F4 251.3> <A 'OVER'> <F4 33.5>"),
+    measured("AR-2", 2, "250.1 0.0023 32.8"),
+  ])
+}
+
+fn check_run(name: Str, log: Str) -> CommandResult {
+  run_command("check request.json recipes.json - --run {name}", input: log)
+}
+
+test "check --run gives one run's verdict, warnings and exit code" with scenarios {
+  with_tool(() => {
+    expect check_run("AR-2", three_runs()) == CommandResult { stdout: "AR-2: PASS (AR2)\n" }
+    expect check_run("AR-1", three_runs()) == CommandResult {
+      exit_code: 4,
+      stdout: "AR-1: FAIL (AR2)\n  layer 2: 2 rows\n  layer 2: thickness 34.1 is above 34\n",
+      stderr: "warning: line 9: run AR-1, layer 2 has new values, so it gets another row\n",
+    }
+
+    held = check_run("AR-20", three_runs())
+    expect held.exit_code == 1
+      and held.stdout.lines() == [
+        "AR-20: HOLD (AR2)",
+        "  layer 2: no temperature",
+        "  layer 2: no pressure",
+        "  layer 2: no thickness",
+        "  line 12: data left out",
+      ]
+    expect held.stderr.lines() == [
+      "warning: line 12: a report was left out: expected one F4 for pressure in report 11, but got 1 A value",
+      "warning: run AR-20, layer 2 has no temperature or pressure or thickness",
+    ]
+  })
+}
+
+test "decode --run prints one run's table" with scenarios {
+  stdout = """
+    Run AR-2
+    layer  temperature (C)  pressure (Pa)  thickness (nm)
+        1            249.8         0.0020            14.2
+        2            250.1         0.0023            32.8
+
+    """
+  with_tool(() => {
+    expect run_command("decode request.json - --run AR-2", input: three_runs())
+      == CommandResult { stdout }
+  })
+}
+
+test "--run matches an integer as decode shows it" with scenarios {
+  log = log_of(["310> <U2 1", "0x1F> <U2 1", "31> <U2 2"].map(identity => {
+    event(500, [(10, "<U4 {identity}>"), (11, "<F4 1> <F4 2> <F4 3>")])
+  }))
+
+  with_tool(() => {
+    write_file("request.json", example_request.replace(`"type": "A"`, `"type": "U4"`))
+    expect run_command("decode request.json - --csv --run 31", input: log)
+      == CommandResult { stdout: csv_heading + "31,1,1,2,3\n31,2,1,2,3\n" }
+    expect run_command("decode request.json - --csv --run 0x1F", input: log).stdout == csv_heading
+  })
+}
+
+test "a name that no run has gets a warning, and no output but the headings" with scenarios {
+  name = each("AR-9", "ar-2", "AR-")
+  nothing = CommandResult { exit_code: 1, stderr: "warning: no run is named \"{name}\"\n" }
+  with_tool(() => {
+    expect check_run(name, three_runs()) == nothing
+    expect run_command("decode request.json - --run {name}", input: three_runs()) == nothing
+    expect run_command("decode request.json - --csv --run {name}", input: three_runs())
+      == CommandResult { ..nothing, stdout: csv_heading }
+  })
+}
+
+test "--run keeps notes, errors and the warnings about a missing reply" with scenarios {
+  error = "error: stopped at line 14: this reply's request isn't in the conversation\n"
+  with_tool(() => {
+    expect check_run("AR-2", three_runs() + enable(false, "500")) == CommandResult {
+      exit_code: 1,
+      stdout: "AR-2: PASS (AR2)\n",
+      stderr: "warning: the S2F37 on line 14 has no reply, so it isn't counted as accepted\n",
+    }
+
+    expect check_run("AR-2", three_runs() + answered(define("11:"), 1)) == CommandResult {
+      stdout: "AR-2: PASS (AR2)\n",
+      stderr: "note: the S2F33 on line 14 was refused: not enough space (code 1)\n",
+    }
+
+    expect check_run("AR-2", three_runs() + "S2F34 <B 0>.") == CommandResult {
+      exit_code: 2,
+      stdout: "AR-2: HOLD (AR2)\n  line 14: reading stopped\n",
+      stderr: error,
+    }
+
+    expect check_run("AR-9", three_runs() + "S2F34 <B 0>.")
+      == CommandResult { exit_code: 2, stderr: error + "warning: no run is named \"AR-9\"\n" }
+  })
+}
+
+test "an event with no known run is a warning for the runs around it, and else a note"
+    with scenarios {
+  log = log_of([
+    measured("AR-1", 1, "250.0 0.002 14.0"),
+    good_run("AR-2"),
+    event(500, [(11, "<F4 250.0> <F4 0.002> <F4 50.0>")]),
+    good_run("AR-3"),
+    measured("AR-1", 2, "250.0 0.002 33.0"),
+    good_run("AR-4"),
+  ])
+  warning = "warning: line 10: the event was left out: its run isn't known\n"
+  with_tool(() => {
+    for name in ["AR-2", "AR-3"] {
+      stdout = "{name}: HOLD (AR2)\n  line 10: data left out\n"
+      expect check_run(name, log) == CommandResult { exit_code: 1, stdout, stderr: warning }
+    }
+
+    expect check_run("AR-1", log)
+      == CommandResult { exit_code: 1, stdout: "AR-1: PASS (AR2)\n", stderr: warning }
+    expect check_run("AR-4", log) == CommandResult {
+      stdout: "AR-4: PASS (AR2)\n",
+      stderr: "note: events with no known run were left out elsewhere, the last on line 10\n",
+    }
+  })
+}
+
+test "--run needs a name, and plan doesn't take it" with scenarios {
+  arguments = each(
+    "decode request.json before.sml --run",
+    "decode request.json before.sml --run --csv",
+    "check request.json recipes.json before.sml --run",
+    "plan request.json before.sml --run AR-2",
+  )
+  with_tool(() => {
+    refused = run_command(arguments)
+    expect refused.exit_code == 2 and refused.stdout == "" and refused.stderr.contains("--run")
+  })
+}
+
+test "the help describes --run" with scenarios {
+  arguments = each("--help", "decode --help", "check --help")
+  with_tool(() => { expect run_command(arguments).stdout.contains("--run NAME") })
 }
