@@ -289,6 +289,37 @@ fn modeled(happenings: [Happening]) -> Model {
   model
 }
 
+// No run is named west.
+const selections: List<Text?> = [none, "south", "north", "west"]
+
+// Whether an event is the run's own, or has no run and is beside or between the run's own.
+fn Model.concerns(self, at: Int, run: Str) -> Bool {
+  if @events[at].run is some(own) { return own == run }
+  earlier = @events[..at].filter_map(event => copy event.run)
+  later = @events[at..].filter_map(event => copy event.run)
+  earlier.last() == run or later.first() == run or (earlier.has(run) and later.has(run))
+}
+
+// What's left to print with --run.
+fn Model.selected(self, only: Text?) -> Model {
+  run = only else return self
+  var model = self, hidden = List<Int>()
+  model.rows.retain(row => row.run == run)
+  model.remarks.retain(text => not text.starts_with("warning: run ") or text.contains(" {run},"))
+  for at, event in @events {
+    if @concerns(at, run) { continue }
+    model.remarks.retain(text => not text.starts_with("warning: line {event.line}:"))
+    if event.run is none { hidden.push(event.line) }
+  }
+
+  if not hidden.is_empty() {
+    model.remarks.push("note: events with no known run were left out")
+  }
+
+  if model.rows.is_empty() { model.remarks.push("warning: no run is named \"{run}\"") }
+  model
+}
+
 // The text tables, with one space between cells.
 fn Model.text_lines(self) -> List<Text> {
   var lines = List<Text>()
@@ -315,16 +346,20 @@ fn without_reason(remark: Remark) -> Text {
 }
 
 fn expect_as_modeled(happenings: [Happening]) {
-  (wanted, model) = (two_event_request(), modeled(happenings))
-  log = model.lines.join("\n")
-  outcome = write_layers(wanted, log, :csv)
+  model = modeled(happenings)
+  for only in selections { expect_decoded(model.selected(only), only) }
+}
+
+fn expect_decoded(model: Model, only: Text?) {
+  (wanted, log) = (two_event_request(), model.lines.join("\n"))
+  outcome = write_layers(wanted, log, :csv, only)
   rows = model.rows.map(row => "{row.run},{row.layer},{row.cells.join(",")}\n")
   expect outcome.output == "run,layer,temperature,pressure,thickness\n{rows.join("")}"
   expect outcome.remarks.map(without_reason).sorted() == model.remarks.sorted()
   expect outcome.exit_code()
     == if model.remarks.any(text => text.starts_with("warning")) { 1 } else { 0 }
 
-  printed = write_layers(wanted, log, :text).output
+  printed = write_layers(wanted, log, :text, only).output
   expect printed.lines().map(line => line.words().list().join(" ")) == model.text_lines()
 }
 
@@ -369,6 +404,16 @@ test "decoding matches the model for each fault in each report, after each kind 
       }
     }
   }
+}
+
+test "decoding matches the model for each order of two runs' events and ones with no run" {
+  south = Occasion { event: 500, run: :south, layer: 9, has_drifted: false }
+  kinds: List<Happening> = [
+    :event(south),
+    :event(Occasion { ..south, run: :north }),
+    :faulty_event(south, 10, :missing),
+  ]
+  expect_as_modeled(List.filled_by(5, _ => kinds[each(0..3)]))
 }
 
 // Bounds, in tenths above the variable's id. A measurement is at 0, or at 5 if it has drifted.
@@ -450,7 +495,14 @@ fn Model.findings(self, run: Str, recipe: ModelRecipe) -> List<Text> {
 }
 
 fn expect_checked_as_modeled(happenings: [Happening], recipe: ModelRecipe, is_broken: Bool) {
-  (wanted, model) = (two_event_request(), modeled(happenings))
+  model = modeled(happenings)
+  for only in selections {
+    expect_checked(model.selected(only), recipe, is_broken, only)
+  }
+}
+
+fn expect_checked(model: Model, recipe: ModelRecipe, is_broken: Bool, only: Text?) {
+  wanted = two_event_request()
   var expected = List<Text>()
   for run in Set.of(model.rows.map(row => copy row.run)) {
     if run == "north" and not recipe.fits_north {
@@ -471,9 +523,9 @@ fn expect_checked_as_modeled(happenings: [Happening], recipe: ModelRecipe, is_br
   // The model's layers 9 and 10 become 1 and 2, so that a run can be complete.
   var log = model.lines.join("\n").replace("<U2 9>", "<U2 1>").replace("<U2 10>", "<U2 2>")
   if is_broken { log += "\n?" }
-  outcome = write_verdicts(wanted, recipes.parse(recipe.json(), wanted.measurements()), log)
+  outcome = write_verdicts(wanted, recipes.parse(recipe.json(), wanted.measurements()), log, only)
   expect outcome.output == expected.map(line => "{line}\n").join("")
-  expect outcome.remarks == write_layers(wanted, log, :text).remarks
+  expect outcome.remarks == write_layers(wanted, log, :text, only).remarks
 
   has_failure = expected.any(line => line.contains("FAIL"))
   is_in_doubt = expected.is_empty()

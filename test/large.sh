@@ -43,3 +43,7 @@ code=0
 "$PROGRAM" check "$examples/request.json" recipes.json conversation.sml > out || code=$?
 cmp expected out
 test "$code" = 4
+
+# The first hundred runs fail, which doesn't hold back a later one.
+"$PROGRAM" check "$examples/request.json" recipes.json conversation.sml --run R200 > out
+echo 'R200: PASS (X200)' | cmp - out
