@@ -44,6 +44,13 @@ fn Outcome.remark(edit self, severity: Severity, text: Str, subject: Subject = :
   @remarks.push(Remark { severity, text, subject })
 }
 
+fn Outcome.warn(edit self, line: Int, warnings: Warnings) {
+  claim warnings.texts.is_empty() or @warns_about(warnings.subject)
+  claim @keeps_warnings(old self)
+
+  for text in warnings.texts { @remark(:warning, "line {line}: {text}", warnings.subject) }
+}
+
 fn Outcome.has_error(self) -> Bool { @remarks.any(remark => remark.severity == :error) }
 
 // Writes the messages that would make the chamber send what's wanted.
@@ -96,10 +103,14 @@ pub fn write_layers(wanted: Request, log: Str, style: Style, only: Text? = none)
     }
   }
 
-  // A warning about any event shows in the exit code.
-  claim every gather(message: _) returned warnings {
-    warnings.texts.is_empty() or result.has_trouble()
+  // The tables are just the selected runs', as they were read from the whole log.
+  claim before tables.write(runs, _, _) {
+    last read_runs returned found
+      and (every run in runs { is_selected(run.name, only) and found.runs.has(run) })
+      and every run in found.runs { not is_selected(run.name, only) or runs.has(run) }
   }
+
+  claim every gather(message: _) returned warnings { result.tells(warnings, only) }
 
   var outcome = Outcome {}
   runs = select(read_runs(wanted, log, edit outcome), only, edit outcome).runs
@@ -114,17 +125,25 @@ pub fn write_verdicts(wanted: Request, known: Recipes, log: Str, only: Text? = n
   claim before verdicts.write(judgment) {
     last read_runs returned found and any run in found.runs {
       run.name == judgment.run
+        and is_selected(run.name, only)
         and (judgment.verdict() == :passed) == is_releasable(run, wanted, known, found)
         and (judgment.verdict() == :failed) == breaks_recipe(run, wanted, known)
     }
   }
 
-  // All is well only if there are runs, and every one of them may be released.
+  // All is well only if there are selected runs, and every one of them may be released.
   claim if result.exit_code() == 0 {
-    last read_runs returned found
-      and found.runs.size > 0
-      and every run in found.runs { is_releasable(run, wanted, known, found) }
+    last read_runs returned found and all_pass(wanted, known, found, only)
   }
+
+  // No other run has a say in the verdict that the exit code is worked out from.
+  claim last read_runs returned found
+    and (result.verdict == :passed) == all_pass(wanted, known, found, only)
+    and (result.verdict == :failed) == any run in found.runs {
+      is_selected(run.name, only) and breaks_recipe(run, wanted, known)
+    }
+
+  claim every gather(message: _) returned warnings { result.tells(warnings, only) }
 
   var outcome = Outcome {}
   decoded = select(read_runs(wanted, log, edit outcome), only, edit outcome)
@@ -134,12 +153,48 @@ pub fn write_verdicts(wanted: Request, known: Recipes, log: Str, only: Text? = n
     verdicts.judge(run, known.for_run(run.name), columns, omitted_lines, decoded.stop_line)
   })
 
+  prove every at, run in decoded.runs {
+    (judgments[at].verdict() == :passed) == is_releasable(run, wanted, known, decoded)
+  }
+
   outcome.output = judgments.map(verdicts.write).join("")
   outcome.verdict = verdicts.overall(judgments)
   outcome
 }
 
 data Decoded { runs: List<Run>, omitted: Omissions, timeline: Timeline, stop_line: Int? }
+
+spec fn is_selected(run: Text, only: Text?) -> Bool { only is none or only == run }
+
+// A warning about any event shows in the exit code, unless one run is looked at alone. Then that
+// run's warnings do, and an event with no known run gets at least a note.
+spec fn Outcome.tells(self, warnings: Warnings, only: Text?) -> Bool {
+  warnings.texts.is_empty() or match warnings.subject {
+    :run(name) if not is_selected(name, only) => true
+    :unplaced(_, _) if only is not none => @mentions_unplaced()
+    else => @has_trouble()
+  }
+}
+
+spec fn Outcome.mentions_unplaced(self) -> Bool {
+  any remark in @remarks { remark.subject is :unplaced(_, _) }
+}
+
+spec fn Outcome.warns_about(self, subject: Subject) -> Bool {
+  any remark in @remarks { remark.severity == :warning and remark.subject == subject }
+}
+
+spec fn Outcome.keeps_warnings(self, earlier: Outcome) -> Bool {
+  every subject: Subject {
+    if earlier.warns_about(subject) { @warns_about(subject) }
+  }
+}
+
+spec fn all_pass(wanted: Request, known: Recipes, decoded: Decoded, only: Text?) -> Bool {
+  (any run in decoded.runs { is_selected(run.name, only) }) and every run in decoded.runs {
+    if is_selected(run.name, only) { is_releasable(run, wanted, known, decoded) }
+  }
+}
 
 spec fn is_releasable(run: Run, wanted: Request, known: Recipes, decoded: Decoded) -> Bool {
   known.for_run(run.name) is some(recipe)
@@ -155,23 +210,50 @@ spec fn breaks_recipe(run: Run, wanted: Request, known: Recipes) -> Bool {
 
 // Keeps just the named run, and the remarks that concern it. With no name, it keeps everything.
 fn select(take decoded: Decoded, only: Text?, edit outcome: Outcome) -> Decoded {
+  claim if only is none {
+    identical(result, old decoded) and identical(outcome, old outcome)
+  }
+
+  claim every remark in old outcome.remarks {
+    if remark.subject == :conversation or (remark.subject is :run(own) and is_selected(own, only)) {
+      outcome.remarks.has(remark)
+    }
+  }
+
+  claim identical(result.omitted, old decoded.omitted) and result.stop_line == old decoded.stop_line
+  claim every run in result.runs {
+    is_selected(run.name, only) and any was in old decoded.runs { identical(was, run) }
+  }
+
+  claim every run in old decoded.runs {
+    if is_selected(run.name, only) {
+      any kept in result.runs { identical(kept, run) }
+    }
+  }
+
+  claim every remark in old outcome.remarks {
+    if remark.subject is :unplaced(_, _) { outcome.mentions_unplaced() }
+  }
+
+  // No warning is left about another run.
+  claim every remark in outcome.remarks {
+    if remark.subject is :run(other) { is_selected(other, only) }
+  }
+
   name = only else return decoded
-  var hidden_line: Int? = none
+  var hidden: Subject? = none
   for remark in outcome.remarks {
-    if remark.subject is :unplaced(line, _)
-        and not decoded.timeline.concerns(remark.subject, name) {
-      hidden_line = line
+    if remark.subject is :unplaced(_, _) and not decoded.timeline.concerns(remark.subject, name) {
+      hidden = remark.subject
     }
   }
 
   outcome.remarks.retain(remark => decoded.timeline.concerns(remark.subject, name))
 
   // Even one that's far from this run's events could have been its own, so it mustn't go untold.
-  if hidden_line is some(line) {
-    outcome.remark(
-      :note,
-      "events with no known run were left out elsewhere, the last on line {line}",
-    )
+  if hidden is some(subject) and subject is :unplaced(line, _) {
+    text = "events with no known run were left out elsewhere, the last on line {line}"
+    outcome.remark(:note, text, subject)
   }
 
   decoded.runs.retain(run => run.name == name)
@@ -182,7 +264,14 @@ fn select(take decoded: Decoded, only: Text?, edit outcome: Outcome) -> Decoded 
 // Reads each run's layers, and remarks on whatever is amiss with them.
 fn read_runs(wanted: Request, log: Str, edit outcome: Outcome) -> Decoded {
   claim every gather(message: _) returned warnings {
-    warnings.texts.is_empty() or outcome.has_trouble()
+    warnings.texts.is_empty() or outcome.warns_about(warnings.subject)
+  }
+
+  // An error is about the conversation, so it's never hidden.
+  claim every remark in outcome.remarks {
+    remark.severity != :error
+      or remark.subject == :conversation
+      or (old outcome.remarks).has(remark)
   }
 
   claim outcome.has_error() == ((old outcome).has_error() or result.stop_line is not none)
@@ -196,10 +285,15 @@ fn read_runs(wanted: Request, log: Str, edit outcome: Outcome) -> Decoded {
     gather(edit gathered, edit omitted, edit timeline, wanted, current, line, message)
   })
 
+  spec after_events = outcome
   runs = gathered.runs()
   columns = wanted.measurements()
   for run in runs {
+    invariant outcome.keeps_warnings(after_events)
+
     for row in run.rows {
+      invariant outcome.keeps_warnings(after_events)
+
       missing = columns.filter(column => not row.cells.has(column.id)).map(column => column.name)
       if missing.is_empty() { continue }
       text = "run {run.name}, layer {row.layer} has no {missing.join(" or ")}"
@@ -261,6 +355,11 @@ fn gather(
       }
   }
 
+  // The warnings are put down to a run exactly if the event goes into that run's table.
+  claim every run: Text {
+    (result.subject == :run(run)) == is_placed(wanted, current, message, run)
+  }
+
   // An event that goes into a table is recorded under its run, and as partial exactly if it is.
   claim Omissions.add_placed.calls.size <= 1
   claim every run: Text {
@@ -320,9 +419,7 @@ fn replay(
     while reader.next() is some(message) {
       if protocol.is_event(message) {
         warnings = on_event(reader.line, message, history.setup)
-        for text in warnings.texts {
-          outcome.remark(:warning, "line {reader.line}: {text}", warnings.subject)
-        }
+        outcome.warn(reader.line, warnings)
       } else if history.hear(reader.line, message) is some(refusal) {
         outcome.remark(:note, "{refusal.request} was refused: {refusal.reason}")
       }
