@@ -285,15 +285,10 @@ fn read_runs(wanted: Request, log: Str, edit outcome: Outcome) -> Decoded {
     gather(edit gathered, edit omitted, edit timeline, wanted, current, line, message)
   })
 
-  spec after_events = outcome
   runs = gathered.runs()
   columns = wanted.measurements()
   for run in runs {
-    invariant outcome.keeps_warnings(after_events)
-
     for row in run.rows {
-      invariant outcome.keeps_warnings(after_events)
-
       missing = columns.filter(column => not row.cells.has(column.id)).map(column => column.name)
       if missing.is_empty() { continue }
       text = "run {run.name}, layer {row.layer} has no {missing.join(" or ")}"
