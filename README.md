@@ -97,13 +97,38 @@ only `ZZ-1: HOLD (no recipe)`.
 Layer findings come first, by layer number: the count of rows, and then row by row, in column order.
 Line findings follow by line number, with the stop last. A run's identical findings are printed once.
 
+## One run alone
+
+`decode` and `check` take `--run NAME`, for the run with exactly that whole name and case. A run
+that's an integer is matched as `decode` shows it.
+
+    out/coating check examples/request.json examples/recipes.json examples/conversation.sml --run AR-0412
+
+```text
+note: the S2F33 on line 27 was refused: not enough space (code 1)
+warning: run AR-0412, layer 1 has no thickness
+AR-0412: HOLD (AR2)
+  layer 1: no thickness
+  layer 2: missing
+```
+
+- Only that run's table, or its verdict and findings, are printed. `--csv` prints the headings too.
+- Of the warnings about events and rows, only that run's are printed. The whole conversation is still
+  read, so notes, errors, warnings about a missing reply and line numbers stay as they are.
+- An event that was left out whole has no known run. Its warnings are printed if it's beside or
+  between this run's events. Any others get one note, such as
+  `note: events with no known run were left out elsewhere, the last on line 9`.
+- The exit code comes from just the verdict, warnings and errors that are printed.
+- If no run has the name, you get `warning: no run is named "AR-9"`, and no output but the CSV's
+  headings. The exit code is 1, unless 2 or 3 comes first.
+
 ## Exit codes
 
 | Exit code | Meaning |
 |-|-|
 | 0 | All is well. |
 | 1 | There are warnings, such as a report that was left out or a request with no reply. For `check`, it also means that a run is held, or that there are no runs. |
-| 2 | An input can't be read or understood. `decode` still prints the layers before that point, and `check` their verdicts. |
+| 2 | The command line is wrong, or an input can't be read or understood. `decode` still prints the layers before that point, and `check` their verdicts. |
 | 3 | The output couldn't be written. |
 | 4 | A run fails its check. Codes 2 and 3 come before this one, and it comes before 1. |
 
@@ -172,7 +197,8 @@ waits until its reply (the next function) or an S2F0 comes that has its number, 
   earlier event, since one may have been lost.
 - An event that was left out whole has no known run. `check` counts it against the runs of the nearest
   events before and after it that went into a table. If it was really about another run, as it may be
-  when runs are interleaved, that run can still pass.
+  when runs are interleaved, that run can still pass. With `--run`, if the event is neither beside nor
+  between that run's events, there's only a note, and the exit code can be 0.
 - Ids have to be numbers, and can't be negative.
 - An unlink of a requested event is always taken to be temporary (see "After an unlink").
 - Linking an event is taken to disable it, as the standard says. If your chamber leaves it enabled,
@@ -240,7 +266,7 @@ waits until its reply (the next function) or an S2F0 comes that has its number, 
   the layer that they agree on. No other value is added, overwritten or lost, and the rows have just
   those values. A row's cells have each value under its own variable's heading.
 - If a requested event is left out, or one of its reports or disputed variables is, there's a
-  warning, and the exit code that's worked out isn't 0.
+  warning, and the exit code that's worked out isn't 0. For `--run`, see below.
 
 **Checking** ([conformity.stet](src/conformity.stet), [verdicts.stet](src/verdicts.stet),
 [omissions.stet](src/omissions.stet), [commands.stet](src/commands.stet))
@@ -252,13 +278,23 @@ waits until its reply (the next function) or an S2F0 comes that has its number, 
 - An event with a report or a variable left out counts against its own run. One that's left out whole
   counts against the runs of the last and the next event to go into a table. No other event counts,
   and no later one takes that back.
-- The exit code that's worked out is 0 only if there are runs, and they all pass.
+- The exit code that's worked out is 0 only if there are runs, and they all pass. With `--run`, it's
+  0 only if that run is there and passes.
+
+**One run alone** ([commands.stet](src/commands.stet))
+- Only the named run's rows or verdict are handed over for printing. It has the rows that were read
+  from the whole conversation, and passes, is held or fails by the same rules as without `--run`.
+- The verdict that the exit code is worked out from depends on no other run's.
+- If something is left out of an event that went into that run's table, the exit code that's worked
+  out isn't 0. An event that's left out whole gets at least a note.
 
 ### Only tested
 
 - Reading the recipes' JSON, including each refusal, and comparing decimals.
 - Which findings a held or failed run gets, their order and wording, and the verdict's own line.
-- That `check` has `decode`'s values and remarks. Both get them from one function.
+- That `check` has `decode`'s values and remarks. Both get them from the same functions.
+- Reading `--run` from the command line, exactly which remarks it prints, including whether an event
+  that's left out whole gets a warning or a note, and the warning that no run has the name.
 - Reading the request's JSON, and reading and writing SML, apart from the values' ranges. That
   includes which number some digits stand for, refusing a float that's too small for its type, and
   that a comment never runs on into a later one.
@@ -278,7 +314,8 @@ Most of those are tested against models, on generated input. A strict chamber ta
 drawn requests and drawn setups, cut short at every step, and with the request changed in between.
 A plain decoder gives the same tables and warnings for drawn conversations, which have unlinks,
 deletions, refusals, late replies, three events, two runs, repeated layers and damaged reports. A
-plain checker gives the same verdicts and findings for those, with drawn recipes. A plain list pairs
-and numbers drawn requests of several kinds in the same way. One script decodes 200,000 layers
-(27 MB), which takes under a second and about 180 MB, and checks them against 2,000 recipes in about
-a second. Another reads 200,000 S2F41s, answered or not, which takes under a second.
+plain checker gives the same verdicts and findings for those, with drawn recipes. Both are also
+compared with `--run`, for each run and for a name that none has. A plain list pairs and numbers
+drawn requests of several kinds in the same way. One script decodes 200,000 layers (27 MB), which
+takes under a second and about 180 MB, and checks them against 2,000 recipes in about a second.
+Another reads 200,000 S2F41s, answered or not, which takes under a second.
