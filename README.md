@@ -217,22 +217,27 @@ waits until its reply (the next function) or an S2F0 comes that has its number, 
 
 ### Proved
 
+Each rule is proved of the part of the program that decides it. Reading the files, passing the
+results from one part to the next and printing them are only tested. The *setup* is the chamber's
+reports, their links to events, and which events are enabled.
+
 **Replies** ([conversation.stet](src/conversation.stet), [effects.stet](src/effects.stet),
 [other_requests.stet](src/other_requests.stet))
 - An S2F33, S2F35 or S2F37 waits until a reply or an abort with its number comes. The setup changes
-  only at a reply of `<B 0>` to one that's waiting. Such a reply always takes effect, unless the
-  request can't be read or another could be meant, and then it's an error.
+  only when the chamber accepts one that's waiting, with `<B 0>`. That always takes effect, unless
+  the request can't be read or another could be meant, and then it's an error.
 - One of those three is never counted as refused or aborted if any other waiting request in stream 2
   could be meant. That's an error too.
 - Every other request in stream 2 waits as well. A reply or an abort closes exactly one of those
   that it fits, if there are any, and nothing else closes one.
-- Once its syntax is read, only an S2F0, S2F34, S2F36 or S2F38 can stop the reading. A refusal or an
-  abort that can only be of one S2F33, S2F35 or S2F37 doesn't, and that's handed on for a note.
-- The change is the one that the request's items spell out. A definition replaces just its own
-  report. A deletion takes the report from every event, and marks it as deleted among an unlinked
-  event's former reports. An unlink remembers the event's reports in order. A link forgets those,
-  adds its own and disables the event. An enable switches just its events, and records those that it
-  stops by name. Nothing else changes.
+- Apart from broken syntax, only an S2F0, S2F34, S2F36 or S2F38 can stop the reading. A refusal or
+  an abort doesn't, if it's clear which S2F33, S2F35 or S2F37 it answers.
+- An accepted request changes just what it asks for:
+  - A definition replaces its own report.
+  - A deletion takes the report from every event. An unlinked event remembers that it was deleted.
+  - An unlink takes away the event's reports, and remembers them in order.
+  - A link adds its reports, forgets the remembered ones and disables the event.
+  - An enable or a disable switches its events. Those that are turned off by id are remembered.
 - These are the rules as this program reads the standard. Nothing checks that a real chamber follows
   them, and the proofs about plans rest on them.
 
@@ -253,20 +258,19 @@ waits until its reply (the next function) or an S2F0 comes that has its number, 
   event that has all of its requested reports, and none that differs, isn't disabled or unlinked.
 - A requested event that was left unlinked gets its former reports back, except deleted ones that
   the request doesn't list.
-- The notes name each event outside the request that's unlinked, or is disabled and linked to a
-  requested report. Wherever a plan is cut short, the events that it disabled stay on record until
-  they're enabled, and the notes name each of those that's outside the request.
+- An event outside the request gets a note if it's unlinked, if it's disabled and linked to a
+  requested report, or if a plan that was cut short disabled it and it hasn't been enabled since.
 
 **Decoding** ([meaning.stet](src/meaning.stet), [commands.stet](src/commands.stet))
-- Whatever the conversation's text, each measurement that's handed over for printing has its
-  column's type and is in that type's range. Text is ASCII, and a float is finite.
+- Whatever the conversation's text, each measurement in a table has its column's type and is in that
+  type's range. Text is ASCII, and a float is finite.
 - A report is used exactly when its definition and link are in force, its count is right, and each
   requested variable has one value of its type. Each value gets the name for its position.
 - A requested event adds just the measurements that its usable reports agree on, under the run and
-  the layer that they agree on. No other value is added, overwritten or lost, and the rows have just
-  those values. A row's cells have each value under its own variable's heading.
-- If a requested event is left out, or one of its reports or disputed variables is, there's a
-  warning, and the exit code that's worked out isn't 0. For `--run`, see below.
+  the layer that they agree on. No earlier value is overwritten or lost, and each value goes under
+  its own variable's heading.
+- Without `--run`, there's a warning and the exit code isn't 0 if a requested event is left out, or
+  one of its reports or variables is.
 
 **Checking** ([conformity.stet](src/conformity.stet), [verdicts.stet](src/verdicts.stet),
 [omissions.stet](src/omissions.stet), [commands.stet](src/commands.stet))
@@ -278,15 +282,16 @@ waits until its reply (the next function) or an S2F0 comes that has its number, 
 - An event with a report or a variable left out counts against its own run. One that's left out whole
   counts against the runs of the last and the next event to go into a table. No other event counts,
   and no later one takes that back.
-- The exit code that's worked out is 0 only if there are runs, and they all pass. With `--run`, it's
-  0 only if that run is there and passes.
+- The exit code is 0 only if there are runs, and they all pass. With `--run`, it's 0 only if that
+  run is there and passes.
 
 **One run alone** ([commands.stet](src/commands.stet))
-- Only the named run's rows or verdict are handed over for printing. It has the rows that were read
-  from the whole conversation, and passes, is held or fails by the same rules as without `--run`.
-- The verdict that the exit code is worked out from depends on no other run's.
-- If something is left out of an event that went into that run's table, the exit code that's worked
-  out isn't 0. An event that's left out whole gets at least a note.
+- Only the named run's rows or verdict are shown. It keeps all its rows, and passes, is held or fails
+  by the same rules as without `--run`.
+- No other run's verdict changes the exit code.
+- If something is left out of an event that went into that run's table, the exit code isn't 0.
+- If any events are left out whole, there's at least one note or warning. It may not name them all,
+  and the exit code can be 0 even if one was this run's (see "Limits").
 
 ### Only tested
 
@@ -299,8 +304,12 @@ waits until its reply (the next function) or an S2F0 comes that has its number, 
   includes which number some digits stand for, refusing a float that's too small for its type, and
   that a comment never runs on into a later one.
 - That a reply or an abort which fits only other requests closes the oldest, and gets no remark.
-- The loops that join the proved parts: passing on each message in order, with the setup that's in
-  force, stopping at an error, and writing out every step and every row.
+- The code that joins the proved parts:
+  - passing on each message in order, with the setup that's in force, and stopping at an error
+  - picking out the S6F11s, so that no event is missed
+  - passing on every row to the tables and the verdicts, along with the left-out data that counts
+    against each run
+  - writing out every step, note, row and verdict.
 - That plans for one request end as one whole plan would, however often they're cut short, and that
   another event which they left stopped gets a note. The proofs are about one plan at a time.
 - The order of the reports in a plan's links, that no step repeats an id, which of the free
