@@ -837,3 +837,49 @@ test "the help describes --run" with scenarios {
   arguments = each("--help", "decode --help", "check --help")
   with_tool(() => { expect run_command(arguments).stdout.contains("--run NAME") })
 }
+
+// Thickness has moved from event 500, a layer's start, to 501, its end. Both still send it.
+fn expect_after_move(events: [Text], expected: CommandResult) {
+  moved = example_request
+    .replace(`"layer"], "events": [500]`, `"layer"], "events": [500, 501]`)
+    .replace(
+      `["temperature", "pressure", "thickness"]`,
+      `["thickness"], "events": [501] }, { "id": 12, "variables": ["temperature", "pressure"]`,
+    )
+  log = accepted([
+    define("10: 1001 1002, 11: 2003, 12: 2001 2002"),
+    link("500: 10 11 12, 501: 10 11"),
+  ]) + events.join("")
+  with_tool(() => {
+    write_file("request.json", moved)
+    expect run_command("check request.json recipes.json -", input: log) == expected
+  })
+}
+
+fn layer_start(layer: Int, thickness: Str) -> Text {
+  event(500, [(10, "<A 'AR-1'> <U2 {layer}>"), (11, thickness), (12, "<F4 250> <F4 0.002>")])
+}
+
+fn layer_end(layer: Int, thickness: Str) -> Text {
+  event(501, [(10, "<A 'AR-1'> <U2 {layer}>"), (11, thickness)])
+}
+
+test "a value that wasn't asked of its event can't fail or hold a good run" with scenarios {
+  expect_after_move(
+    [
+      layer_start(1, "<F4 0>"),
+      layer_end(1, "<F4 14>"),
+      layer_start(2, "<A 'NONE'>"),
+      layer_end(2, "<F4 33>"),
+    ],
+    CommandResult { stdout: "AR-1: PASS (AR2)\n" },
+  )
+}
+
+test "a value that wasn't asked of its event can't stand in for a missing one" with scenarios {
+  expect_after_move([layer_start(1, "<F4 14>"), layer_start(2, "<F4 33>")], CommandResult {
+    exit_code: 1,
+    stdout: "AR-1: HOLD (AR2)\n  layer 1: no thickness\n  layer 2: no thickness\n",
+    stderr: [1, 2].map(layer => "warning: run AR-1, layer {layer} has no thickness\n").join(""),
+  })
+}
