@@ -340,6 +340,13 @@ fn gather(
     }
   }
 
+  // No column is filled by an event that it wasn't asked of.
+  claim every entry: Entry {
+    if gathered.holds(entry) and not (old gathered).holds(entry) {
+      protocol.event_in(message) is some(event) and wanted.asks(event.id, entry.variable)
+    }
+  }
+
   // With no warning, the event wasn't requested, or else it has a place and nothing is left out.
   claim if result.texts.is_empty() {
     protocol.event_in(message) is some(event)

@@ -12,6 +12,13 @@ fn two_event_request() -> Request {
   ])
 }
 
+table is_asked(event: EventNumber, quantity: Quantity) -> Bool {
+  500 or 501 | :run or :layer            => true
+  500        | :temperature or :pressure => true
+  501        | :thickness                => true
+  _          | _                         => false
+}
+
 const columns = [Quantity.temperature, :pressure, :thickness]
 
 table Layout | ids: Str {
@@ -189,6 +196,7 @@ fn Model.readings(
   var readings = List<(Quantity, Text)>()
   for at, field in fields {
     quantity = expected[at] else continue
+    if not is_asked(event, quantity) { continue }
     if field.tag != quantity.tag or not field.is_in_range { return none }
     readings.push((quantity, field.word.replace("'", "")))
   }

@@ -38,6 +38,13 @@ pub fn Request.measurements(self) -> List<Variable> {
   @variables.values().filter(variable => variable.id != @run.id and variable.id != @layer.id)
 }
 
+// Whether the variable is in a report that's listed for the event.
+pub spec fn Request.asks(self, event: EventId, variable: VariableId) -> Bool {
+  @links.get(event) is some(linked) and any report in linked {
+    @reports.get(report) is some(variables) and variables.has(variable)
+  }
+}
+
 // These are the file's own layout, before its names are resolved.
 data File {
   variables: List<VariableEntry>,
