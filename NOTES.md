@@ -29,6 +29,7 @@
 16. With `--run`, no other run's rows or verdict are printed.
 17. With `--run`, another run's verdict never changes the exit code.
 18. Without `--run`, no run and no warning is hidden.
+19. No column is filled by an event that I didn't ask it of.
 
 ## Other rules
 Planning:

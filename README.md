@@ -64,6 +64,10 @@ layer  temperature (C)  pressure (Pa)  thickness (nm)
 
 Notes and warnings go to standard error. `--csv` prints one CSV table of all the runs.
 
+An event fills only the columns that the request asks of that event, whichever of its usable reports
+carries them. Any other value is skipped, with no type check and no warning. So **older runs need
+their older request:** keep a copy of it if you move a variable to another event.
+
 ## Checking
 
     out/coating check examples/request.json examples/recipes.json examples/conversation.sml

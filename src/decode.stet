@@ -132,8 +132,8 @@ fn read_and_label(wanted: Request, current: Setup, event: EventId, item: Item) -
   label(wanted, current, event, protocol.read_report(item))
 }
 
-// Returns the requested values in a report. One that doesn't fit rejects the whole report, since it
-// suggests that the others aren't where the definition puts them either.
+// Returns a report's values that were asked of its event. One that doesn't fit rejects the whole
+// report, since it suggests that the others aren't where the definition puts them either.
 fn label(wanted: Request, current: Setup, event: EventId, report: Report) -> List<Reading> {
   // A report is used exactly when it's defined and linked, and has the right count and types.
   claim succeeds
@@ -141,7 +141,9 @@ fn label(wanted: Request, current: Setup, event: EventId, report: Report) -> Lis
       and current.linked_to(event).has(report.id)
       and ids.size == report.values.size
       and every at, id in ids {
-        if wanted.variables.get(id) is some(variable) { is_one(report.values[at], variable.format) }
+        if wanted.asks(event, id) and wanted.variables.get(id) is some(variable) {
+          is_one(report.values[at], variable.format)
+        }
       })
 
   // No value is altered, or given the name of a variable from another position.
@@ -149,16 +151,17 @@ fn label(wanted: Request, current: Setup, event: EventId, report: Report) -> Lis
     every reading in result {
       any at, id in ids {
         id == reading.variable
+          and wanted.asks(event, id)
           and report.values[at] is :values(_, [value])
           and value == reading.value
       }
     }
   }
 
-  // Every requested value in it is kept.
+  // Every value that was asked of its event is kept.
   claim if succeeds and current.reports.get(report.id) is some(ids) {
     every at, id in ids {
-      if wanted.variables.has(id) {
+      if wanted.asks(event, id) and wanted.variables.has(id) {
         report.values[at] is :values(_, [value]) and reads(result, id, value)
       }
     }
@@ -177,7 +180,7 @@ fn label(wanted: Request, current: Setup, event: EventId, report: Report) -> Lis
 
   var readings = List<Reading>()
   for position, item in report.values {
-    variable = wanted.variables.get(definition[position]) else continue
+    variable = wanted.asked_variable(event, definition[position]) else continue
     value = single_value(item, variable.format) else fail protocol.unexpected(
       item,
       "one {variable.format.tag} for {variable.name} in report {report.id}",

@@ -13,11 +13,13 @@ spec fn is_usable(wanted: Request, current: Setup, event: EventId, report: Item)
   layout(current, event, report) is some((ids, values))
     and ids.size == values.size
     and every at, id in ids {
-      if wanted.variables.get(id) is some(variable) { is_one(values[at], variable.format) }
+      if wanted.asks(event, id) and wanted.variables.get(id) is some(variable) {
+        is_one(values[at], variable.format)
+      }
     }
 }
 
-// Whether a usable report has this value at a position of this requested variable.
+// Whether the variable was asked of the event, and a usable report has this value at its position.
 spec fn gives(
   wanted: Request,
   current: Setup,
@@ -27,6 +29,7 @@ spec fn gives(
   value: Value,
 ) -> Bool {
   is_usable(wanted, current, event, report)
+    and wanted.asks(event, variable)
     and wanted.variables.has(variable)
     and layout(current, event, report) is some((ids, values))
     and any at, id in ids {

@@ -45,6 +45,14 @@ pub spec fn Request.asks(self, event: EventId, variable: VariableId) -> Bool {
   }
 }
 
+// Returns none unless the variable is asked of that event.
+pub fn Request.asked_variable(self, event: EventId, id: VariableId) -> read Variable? {
+  claim result == if @asks(event, id) { @variables.get(id) } else { none }
+
+  linked = try @links.get(event)
+  if linked.any(report => @reports[report].has(id)) { @variables.get(id) } else { none }
+}
+
 // These are the file's own layout, before its names are resolved.
 data File {
   variables: List<VariableEntry>,
