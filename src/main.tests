@@ -883,3 +883,56 @@ test "a value that wasn't asked of its event can't stand in for a missing one" w
     stderr: [1, 2].map(layer => "warning: run AR-1, layer {layer} has no thickness\n").join(""),
   })
 }
+
+// The run is alone in report 10, so it's still known when report 11 is left out with the layer.
+fn with_run_apart(scene: fn()) {
+  apart = example_request.replace(`, "layer"]`, "]").replace(`["temp`, `["layer", "temp`)
+  with_tool(() => {
+    write_file("request.json", apart)
+    scene()
+  })
+}
+
+// Each event is given as its run and its layer, from line 7. Layer 3 has a pressure that isn't an
+// F4.
+fn run_apart_log(events: [(Text, Int)]) -> Text {
+  log = log_of(events.map(((run, layer)) => {
+    values = ["<F4 0.002> <F4 14>", "<F4 0.002> <F4 33>", "<A 'OVER'> <F4 99>"][layer - 1]
+    event(500, [(10, "<A '{run}'>"), (11, "<U2 {layer}> <F4 250> {values}")])
+  }))
+
+  log.replace(define("10: 1001 1002, {new_report}"), define("10: 1001, 11: 1002 2001 2002 2003"))
+}
+
+fn lost_layer_warnings(line: Int) -> Text {
+  """
+    warning: line {line}: a report was left out: expected one F4 for pressure in report 11, but got 1 A value
+    warning: line {line}: the event was left out: its layer isn't known
+
+    """
+}
+
+test "an event whose layer is lost holds the run that it names, and no other" with scenarios {
+  log = run_apart_log([("AR-1", 1), ("AR-1", 2), ("AR-2", 1), ("AR-1", 3), ("AR-2", 2)])
+  with_run_apart(() => {
+    expect run_command("check request.json recipes.json -", input: log) == CommandResult {
+      exit_code: 1,
+      stdout: "AR-1: HOLD (AR2)\n  line 10: data left out\nAR-2: PASS (AR2)\n",
+      stderr: lost_layer_warnings(10),
+    }
+
+    expect check_run("AR-2", log) == CommandResult { stdout: "AR-2: PASS (AR2)\n" }
+  })
+}
+
+test "an event whose layer is lost holds its run, even if that run's table starts later"
+    with scenarios {
+  log = run_apart_log([("AR-2", 1), ("AR-1", 3), ("AR-2", 2), ("AR-1", 1), ("AR-1", 2)])
+  with_run_apart(() => {
+    expect check_run("AR-1", log) == CommandResult {
+      exit_code: 1,
+      stdout: "AR-1: HOLD (AR2)\n  line 8: data left out\n",
+      stderr: lost_layer_warnings(8),
+    }
+  })
+}
