@@ -310,6 +310,12 @@ spec fn reports(wanted: Request, current: Setup, message: Message, entry: Entry)
     and decode.measures(wanted, current, event, entry.variable, entry.value)
 }
 
+spec fn belongs_to(wanted: Request, current: Setup, message: Message, run: Text) -> Bool {
+  protocol.event_in(message) is some(event)
+    and wanted.links.has(event.id)
+    and decode.names_run(wanted, current, event, run)
+}
+
 spec fn is_placed(wanted: Request, current: Setup, message: Message, run: Text) -> Bool {
   protocol.event_in(message) is some(event)
     and wanted.links.has(event.id)
@@ -357,9 +363,16 @@ fn gather(
       }
   }
 
-  // The warnings are put down to a run exactly if the event goes into that run's table.
+  // The warnings are put down to a run exactly if the event is known to be that run's.
   claim every run: Text {
-    (result.subject == :run(run)) == is_placed(wanted, current, message, run)
+    (result.subject == :run(run)) == belongs_to(wanted, current, message, run)
+  }
+
+  // If such an event is left out, it counts against that run and no other, and isn't a neighbor.
+  claim every run: Text {
+    if belongs_to(wanted, current, message, run) and not is_placed(wanted, current, message, run) {
+      omitted.adds_only(old omitted, run, line)
+    }
   }
 
   // An event that goes into a table is recorded under its run, and as partial exactly if it is.

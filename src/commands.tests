@@ -70,8 +70,12 @@ type Happening =
 data Field { tag: Text, word: Text, is_in_range: Bool = true }
 data ModelRow { run: Text, layer: Text, cells: List<Text> }  // A missing value is "".
 
-// One that's left out whole has no run.
-data ModelEvent { line: Int, run: Text?, is_partial: Bool }
+data ModelEvent { line: Int, run: Text?, has_layer: Bool, is_partial: Bool }
+
+// The run of each event that went into a table.
+fn placed_runs(events: [ModelEvent]) -> List<Text> {
+  events.filter(event => event.has_layer).filter_map(event => copy event.run)
+}
 
 data Model {
   lines: List<Text> = [],
@@ -233,7 +237,8 @@ fn Model.send_event(edit self, occasion: Occasion, faulty: ReportNumber?, fault:
   is_partial = @remarks.any(text => text.contains("line {line}:") and text.ends_with("left out"))
   @events.push(ModelEvent {
     line,
-    run: if run == "" or layer == "" { none } else { run },
+    run: if run == "" { none } else { run },
+    has_layer: layer != "",
     is_partial,
   })
 }
@@ -303,8 +308,7 @@ const selections: List<Text?> = [none, "south", "north", "west"]
 // Whether an event is the run's own, or has no run and is beside or between the run's own.
 fn Model.concerns(self, at: Int, run: Str) -> Bool {
   if @events[at].run is some(own) { return own == run }
-  earlier = @events[..at].filter_map(event => copy event.run)
-  later = @events[at..].filter_map(event => copy event.run)
+  (earlier, later) = (placed_runs(@events[..at]), placed_runs(@events[at..]))
   earlier.last() == run or later.first() == run or (earlier.has(run) and later.has(run))
 }
 
@@ -414,14 +418,17 @@ test "decoding matches the model for each fault in each report, after each kind 
   }
 }
 
-test "decoding matches the model for each order of two runs' events and ones with no run" {
+test "both commands match the model for each order of events, with or without a run or a layer" {
   south = Occasion { event: 500, run: :south, layer: 9, has_drifted: false }
   kinds: List<Happening> = [
     :event(south),
     :event(Occasion { ..south, run: :north }),
     :faulty_event(south, 10, :missing),
+    :faulty_event(Occasion { ..south, layer: 10 }, 10, :contradicted),
   ]
-  expect_as_modeled(List.filled_by(5, _ => kinds[each(0..3)]))
+  happenings = List.filled_by(5, _ => kinds[each(0..4)])
+  expect_as_modeled(happenings)
+  expect_checked_as_modeled(happenings, one_free_layer, is_broken: false)
 }
 
 // Bounds, in tenths above the variable's id. A measurement is at 0, or at 5 if it has drifted.
@@ -435,6 +442,8 @@ table Span  | low: Int? | high: Int? {
 type Spans = [Span?; 3]  // There's one for each column.
 type ModelLayers = List<Spans> where 1 <= it.size <= 3
 data ModelRecipe { common: Spans, layers: ModelLayers, fits_north: Bool }
+
+const one_free_layer = ModelRecipe { common: [none; 3], layers: [[none; 3]], fits_north: true }
 
 fn limits_json(spans: Spans) -> Text {
   var pairs = List<Text>()
@@ -493,10 +502,9 @@ fn Model.findings(self, run: Str, recipe: ModelRecipe) -> List<Text> {
   }
 
   for at, event in @events {
-    // An event that has a run is its own nearest.
-    is_near = @events[..at + 1].filter_map(other => copy other.run).last() == run
-      or @events[at..].filter_map(other => copy other.run).first() == run
-    if event.is_partial and is_near { findings.push("  line {event.line}: data left out") }
+    is_near = placed_runs(@events[..at]).last() == run or placed_runs(@events[at..]).first() == run
+    counts = event.run == run or (event.run is none and is_near)
+    if event.is_partial and counts { findings.push("  line {event.line}: data left out") }
   }
 
   findings

@@ -62,6 +62,12 @@ spec fn agrees_on(
   }
 }
 
+pub spec fn names_run(wanted: Request, current: Setup, event: Event, run: Text) -> Bool {
+  not run.is_blank() and any name: Value {
+    agrees_on(wanted, current, event, wanted.run.id, name) and name.is_spelled(run)
+  }
+}
+
 pub spec fn is_about(
   wanted: Request,
   current: Setup,
@@ -69,11 +75,8 @@ pub spec fn is_about(
   run: Text,
   layer: i128,
 ) -> Bool {
-  not run.is_blank()
+  names_run(wanted, current, event, run)
     and agrees_on(wanted, current, event, wanted.layer.id, :integer(layer))
-    and any name: Value {
-      agrees_on(wanted, current, event, wanted.run.id, name) and name.is_spelled(run)
-    }
 }
 
 pub spec fn measures(

@@ -13,6 +13,13 @@ pub spec fn Omissions.counts(self, run: Text, line: Int) -> Bool {
   @by_run.get(run) is some(lines) and lines.has(line)
 }
 
+// Whether all that has changed is that this line counts against this run.
+pub spec fn Omissions.adds_only(self, earlier: Omissions, run: Text, line: Int) -> Bool {
+  @latest_run == earlier.latest_run and @unplaced == earlier.unplaced and every name: Text {
+    every at: Int { @counts(name, at) == (earlier.counts(name, at) or (name == run and at == line)) }
+  }
+}
+
 pub fn Omissions.new() -> Omissions { Omissions { by_run: Map() } }
 
 // The lines of the events that count against a run, in order.
