@@ -1,10 +1,7 @@
 # Notes
 
 ## Open questions for the owner
-- **With `--run`, whose warning is one about an event that was left out whole?** It has no known run,
-  and hiding it could break rule 6. So it's printed if the event is beside or between that run's
-  events. The rest get one note, which doesn't change the exit code. Printing them all would be
-  stricter, but then one bad event would make every later run exit with 1.
+None.
 
 ## Rules that must always hold
 1. A definition takes effect only when the chamber accepts it.
@@ -30,6 +27,7 @@
 17. With `--run`, another run's verdict never changes the exit code.
 18. Without `--run`, no run and no warning is hidden.
 19. No column is filled by an event that I didn't ask it of.
+20. No run passes if an event known to be its own was left out.
 
 ## Other rules
 Planning:
@@ -78,7 +76,8 @@ Checking:
 - F8 can't hold a bound that's too large for it, or so small that it could only be zero. A bound may
   have more digits than F8 keeps, and needn't fit its column's type.
 - A name that one JSON object has twice is refused. Two recipes may have the same name.
-- An event whose run is known, but not its layer, is left out whole. So is one with no readable id.
+- An event's run is known only if its usable reports agree on one. A name in an unusable report
+  isn't a known run, and an event with no readable id has none.
 - A control character in a name is printed as U+FFFD, so that no name can forge a verdict's line.
 
 One run alone:

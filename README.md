@@ -95,8 +95,11 @@ only `ZZ-1: HOLD (no recipe)`.
 | `layer 2: 3 rows` | It has several. They're all checked. | HOLD |
 | `layer 2: no pressure` | A row lacks a variable that has a pair, even of nulls. | HOLD |
 | `layer 2: thickness 34.1 is above 34` | Likewise `is below`. | FAIL |
-| `line 9: data left out` | One of the run's events had a report or a variable left out, even if others fill the row. Or one beside them was left out whole (see "Limits"). | HOLD |
+| `line 9: data left out` | One of the run's events was left out, or had a report or a variable left out, even if others fill the row. Or one beside them has no known run (see "Limits"). | HOLD |
 | `line 12: reading stopped` | After an error, for every run. | HOLD |
+
+An event whose run is known, but not its layer, counts against that run alone, even if the run's
+table starts later. Its warnings are that run's. It makes no row or table.
 
 Layer findings come first, by layer number: the count of rows, and then row by row, in column order.
 Line findings follow by line number, with the stop last. A run's identical findings are printed once.
@@ -119,8 +122,8 @@ AR-0412: HOLD (AR2)
 - Only that run's table, or its verdict and findings, are printed. `--csv` prints the headings too.
 - Of the warnings about events and rows, only that run's are printed. The whole conversation is still
   read, so notes, errors, warnings about a missing reply and line numbers stay as they are.
-- An event that was left out whole has no known run. Its warnings are printed if it's beside or
-  between this run's events. Any others get one note, such as
+- The warnings about an event with no known run are printed if it's beside or between the events in
+  this run's table. Any others get one note, such as
   `note: events with no known run were left out elsewhere, the last on line 9`.
 - The exit code comes from just the verdict, warnings and errors that are printed.
 - If no run has the name, you get `warning: no run is named "AR-9"`, and no output but the CSV's
@@ -199,7 +202,7 @@ waits until its reply (the next function) or an S2F0 comes that has its number, 
   close one that lacks its own, if no `/*` comes between.
 - Every requested event has to carry the run and the layer. They're never carried over from an
   earlier event, since one may have been lost.
-- An event that was left out whole has no known run. `check` counts it against the runs of the nearest
+- An event with no known run is left out whole. `check` counts it against the runs of the nearest
   events before and after it that went into a table. If it was really about another run, as it may be
   when runs are interleaved, that run can still pass. With `--run`, if the event is neither beside nor
   between that run's events, there's only a note, and the exit code can be 0.
@@ -283,9 +286,9 @@ reports, their links to events, and which events are enabled.
   present and within its limits, no left-out data counts against it, and there was no error.
 - It fails exactly when it has a recipe, and a layer outside that or a value outside its limits.
   Which of two decimals is larger is left to Stet's library, and is only tested.
-- An event with a report or a variable left out counts against its own run. One that's left out whole
-  counts against the runs of the last and the next event to go into a table. No other event counts,
-  and no later one takes that back.
+- An event with a report or a variable left out, or whose layer is lost, counts against its own run
+  alone. One with no known run counts against the runs of the last and the next event to go into a
+  table. No other event counts, and no later one takes that back.
 - The exit code is 0 only if there are runs, and they all pass. With `--run`, it's 0 only if that
   run is there and passes.
 
@@ -293,8 +296,8 @@ reports, their links to events, and which events are enabled.
 - Only the named run's rows or verdict are shown. It keeps all its rows, and passes, is held or fails
   by the same rules as without `--run`.
 - No other run's verdict changes the exit code.
-- If something is left out of an event that went into that run's table, the exit code isn't 0.
-- If any events are left out whole, there's at least one note or warning. It may not name them all,
+- If all or part of an event that's known to be that run's is left out, the exit code isn't 0.
+- If any events have no known run, there's at least one note or warning. It may not name them all,
   and the exit code can be 0 even if one was this run's (see "Limits").
 
 ### Only tested

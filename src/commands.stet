@@ -375,6 +375,11 @@ fn gather(
     }
   }
 
+  // No other event is recorded that way.
+  claim before Omissions.add_layerless(_, _, run) {
+    belongs_to(wanted, current, message, run) and not is_placed(wanted, current, message, run)
+  }
+
   // An event that goes into a table is recorded under its run, and as partial exactly if it is.
   claim Omissions.add_placed.calls.size <= 1
   claim every run: Text {
@@ -388,11 +393,12 @@ fn gather(
     }
   }
 
-  // Any other is recorded as left out whole, unless it's known not to be requested.
   claim (Omissions.add_placed called) == any run: Text { is_placed(wanted, current, message, run) }
+
+  // One with no known run is recorded as such, unless it's known not to be requested.
   claim before Omissions.add_unplaced(_, at) { at == line }
   claim (Omissions.add_unplaced never called)
-    == ((Omissions.add_placed called)
+    == ((any run: Text { belongs_to(wanted, current, message, run) })
       or (protocol.event_in(message) is some(event) and not wanted.links.has(event.id)))
 
   proof if message.is_in_range() and protocol.event_in(message) is some(sent) {
@@ -404,10 +410,20 @@ fn gather(
     event = protocol.read_event(message)
     if not wanted.links.has(event.id) { return Warnings {} }
     decode.sample(wanted, current, event, edit warnings)
-  } catch rejected {
-    omitted.add_unplaced(line)
-    warnings.push("the event was left out: {rejected.reason}")
-    return Warnings { texts: warnings, subject: :unplaced(line, timeline.placed_count) }
+  } catch failure {
+    (reason, subject): (Text, Subject) = match failure {
+      decode.LostLayer(lost) => {
+        omitted.add_layerless(line, lost.run)
+        ("its layer isn't known", :run(lost.run))
+      }
+      protocol.Rejected(rejected) => {
+        omitted.add_unplaced(line)
+        (rejected.reason, :unplaced(line, timeline.placed_count))
+      }
+    }
+
+    warnings.push("the event was left out: {reason}")
+    return Warnings { texts: warnings, subject }
   }
 
   // Each warning so far is about a report or a variable that was left out.

@@ -3,13 +3,16 @@ part meaning
 
 import ./items { Format, Item, Value }
 import ./protocol { Event, Rejected, Report }
-import ./request { Request, Variable }
+import ./request { Request }
 import ./setup { EventId, ReportId, Setup, VariableId }
 
 // What one event says about one layer.
 pub data Sample { run: Text, layer: i128, measurements: Map<VariableId, Value> }
 
 data Reading { variable: VariableId, value: Value }
+
+// The failure for an event whose run is known, but not its layer.
+pub data LostLayer { run: Text }
 
 // Fails if the event's run or layer isn't known. Adds a warning about each part that it leaves out.
 pub fn sample(wanted: Request, current: Setup, event: Event, edit warnings: List<Text>) -> Sample {
@@ -30,19 +33,25 @@ pub fn sample(wanted: Request, current: Setup, event: Event, edit warnings: List
     }
   }
 
+  // A run that its usable reports agree on is passed on, even if its layer is lost.
+  claim every run: Text {
+    (fails LostLayer(lost) and lost.run == run)
+      == (fails and names_run(wanted, current, event, run))
+  }
+
   // There's a warning exactly when a report or a variable is left out.
   claim if succeeds {
     (warnings.size > old warnings.size) == leaves_out(wanted, current, event)
   }
 
   var values = event_values(wanted, current, event, edit warnings)
-  run = "{values.swap_remove(wanted.run.id) else fail unknown(wanted.run)}"
-  if run.is_blank() { fail unknown(wanted.run) }
-  some(:integer(layer)) = values.swap_remove(wanted.layer.id) else fail unknown(wanted.layer)
+  run = "{values.swap_remove(wanted.run.id) else fail unknown_run()}"
+  if run.is_blank() { fail unknown_run() }
+  some(:integer(layer)) = values.swap_remove(wanted.layer.id) else fail LostLayer { run }
   Sample { run, layer, measurements: values }
 }
 
-fn unknown(key: Variable) -> Rejected { Rejected { reason: "its {key.name} isn't known" } }
+fn unknown_run() -> Rejected { Rejected { reason: "its run isn't known" } }
 
 fn event_values(
   wanted: Request,

@@ -9,8 +9,13 @@ fn decoded(text: Str) -> Text {
   ])
   message = helpers.message(text)
   var warnings = List<Text>()
-  kept = sample(wanted, current, protocol.read_event(message), edit warnings) catch rejected {
-    return (warnings + [rejected.reason]).join("; ")
+  kept = sample(wanted, current, protocol.read_event(message), edit warnings) catch failure {
+    warnings.push(match failure {
+      Rejected(rejected) => rejected.reason
+      LostLayer(lost) => "{lost.run} with no layer"
+    })
+
+    return warnings.join("; ")
   }
 
   cells = kept.measurements.map((id, value) => " {wanted.variables[id].name}={value}")
@@ -83,4 +88,4 @@ test "a report with the wrong shape spares the others" {
 }
 
 expect with_identity([(10, `<A "R"> <U2 2>`)])
-  == "layer was left out: it's given as both 1 and 2; its layer isn't known"
+  == "layer was left out: it's given as both 1 and 2; R with no layer"

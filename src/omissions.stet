@@ -3,7 +3,7 @@
 pub type Omissions {
   by_run: Map<Text, List<Int>>,
   pub readonly latest_run: Text? = none,  // The run of the latest event that went into a table.
-  pub readonly unplaced: List<Int> = [],  // The lines of the events since that one.
+  pub readonly unplaced: List<Int> = [],  // The lines of those with no known run since that one.
 }
   claim if @latest_run is some(run) {
     every line in @unplaced { @counts(run, line) }
@@ -16,7 +16,9 @@ pub spec fn Omissions.counts(self, run: Text, line: Int) -> Bool {
 // Whether all that has changed is that this line counts against this run.
 pub spec fn Omissions.adds_only(self, earlier: Omissions, run: Text, line: Int) -> Bool {
   @latest_run == earlier.latest_run and @unplaced == earlier.unplaced and every name: Text {
-    every at: Int { @counts(name, at) == (earlier.counts(name, at) or (name == run and at == line)) }
+    every at: Int {
+      @counts(name, at) == (earlier.counts(name, at) or (name == run and at == line))
+    }
   }
 }
 
@@ -26,7 +28,7 @@ pub fn Omissions.new() -> Omissions { Omissions { by_run: Map() } }
 pub fn Omissions.against(self, run: Str) -> List<Int> {
   claim every line: Int { result.has(line) == @counts(run, line) }
 
-  @by_run.get(run) else []
+  @by_run.get(run)?.sorted() else []
 }
 
 // Takes in an event that went into a run's table.
@@ -48,7 +50,14 @@ pub fn Omissions.add_placed(edit self, line: Int, run: Str, is_partial: Bool) {
   if is_partial { @by_run.get_or_insert(run, []).push(line) }
 }
 
-// Takes in an event that was left out whole. It could belong to the run before it or the one after.
+// Takes in an event whose run is known, but not its layer.
+pub fn Omissions.add_layerless(edit self, line: Int, run: Str) {
+  claim @adds_only(old self, run, line)
+
+  @by_run.get_or_insert(run, []).push(line)
+}
+
+// Takes in an event with no known run. It could belong to the run before it or the one after.
 pub fn Omissions.add_unplaced(edit self, line: Int) {
   claim @latest_run == old @latest_run and @unplaced == old @unplaced + [line]
   claim every name: Text {

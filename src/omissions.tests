@@ -1,10 +1,11 @@
 type RunName = north | south | west
-type Fate = whole(RunName) | partial(RunName) | left_out
+type Fate = whole(RunName) | partial(RunName) | layerless(RunName) | left_out
 
+// The run whose table it goes into.
 fn Fate.run(self) -> RunName? {
   match self {
     :whole(run) | :partial(run) => run
-    :left_out => none
+    :layerless(_) | :left_out => none
   }
 }
 
@@ -13,9 +14,11 @@ test "left-out data counts against its own run, or else the nearest on each side
 ) {
   var omissions = Omissions.new()
   for line, fate in fates {
-    match fate.run() {
-      some(run) => omissions.add_placed(line, run.name, is_partial: fate is :partial(_))
-      none => omissions.add_unplaced(line)
+    match fate {
+      :whole(run) => omissions.add_placed(line, run.name, is_partial: false)
+      :partial(run) => omissions.add_placed(line, run.name, is_partial: true)
+      :layerless(run) => omissions.add_layerless(line, run.name)
+      :left_out => omissions.add_unplaced(line)
     }
   }
 
@@ -24,7 +27,9 @@ test "left-out data counts against its own run, or else the nearest on each side
     for line, fate in fates {
       is_beside = fates[..line].filter_map(earlier => earlier.run()).last() == run
         or fates[line..].filter_map(later => later.run()).first() == run
-      if fate == :partial(run) or (fate == :left_out and is_beside) { expected.push(line) }
+      if fate == :partial(run) or fate == :layerless(run) or (fate == :left_out and is_beside) {
+        expected.push(line)
+      }
     }
 
     expect omissions.against(run.name) == expected

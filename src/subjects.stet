@@ -4,7 +4,7 @@
 pub type Subject =
   | conversation
   | run(Text)  // One of its events or rows.
-  // An event that was left out whole, after this many had gone into a table.
+  // An event with no known run, after this many had gone into a table.
   | unplaced(line: Int, placed_before: Int)
 
 // The positions of a run's first and last events, among all that went into a table.
