@@ -936,3 +936,42 @@ test "an event whose layer is lost holds its run, even if that run's table start
     }
   })
 }
+
+const reversed_report = "11: 2003 2002 2001"
+
+test "a reordering with no reply holds a run, and a refused one doesn't" with scenarios {
+  log = log_of([
+    define(reversed_report, "#4"),
+    good_run("AR-1"),
+    "S2F34 #4 <B 3> .\n",
+    measured("AR-2", 1, "250 0.002 14"),
+    define(reversed_report, "#5"),
+    measured("AR-2", 2, "250 0.002 33"),
+  ])
+  with_tool(() => {
+    checked = run_command("check request.json recipes.json -", input: log)
+    expect checked.stdout == "AR-1: PASS (AR2)\nAR-2: HOLD (AR2)\n  line 13: definition in doubt\n"
+    expect checked.exit_code == 1
+    expect checked.stderr.lines() == [
+      "note: the S2F33 on line 7 was refused: a report is already defined (code 3)",
+      "warning: the S2F33 on line 12 has no reply, so it isn't counted as accepted",
+      "warning: line 13: report 11 may have been redefined",
+    ]
+  })
+}
+
+test "a reordering that's accepted after an event holds that event's run" with scenarios {
+  log = log_of([
+    define(reversed_report, "#4"),
+    measured("AR-1", 1, "250 0.002 14"),
+    "S2F34 #4 <B 0> .\n",
+    measured("AR-1", 2, "33 0.002 250"),
+  ])
+  with_tool(() => {
+    expect check_run("AR-1", log) == CommandResult {
+      exit_code: 1,
+      stdout: "AR-1: HOLD (AR2)\n  line 8: definition in doubt\n",
+      stderr: "warning: line 8: report 11 may have been redefined\n",
+    }
+  })
+}
