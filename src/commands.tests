@@ -62,7 +62,7 @@ data Occasion { event: EventNumber, run: RunName, layer: LayerNumber, has_drifte
 type Happening =
   | accepted(Order)
   | asked(Order, Response)
-  | late_acceptance
+  | late_response(Response, is_oldest: Bool)  // To the oldest waiting request, or the latest.
   | resubscription
   | event(Occasion)
   | faulty_event(Occasion, ReportNumber, Fault)
@@ -77,12 +77,16 @@ fn placed_runs(events: [ModelEvent]) -> List<Text> {
   events.filter(event => event.has_layer).filter_map(event => copy event.run)
 }
 
+// `raised_by` is the line of an S2F33.
+data ModelDoubt { line: Int, report: ReportNumber, raised_by: Int }
+
 data Model {
   lines: List<Text> = [],
   accepted: List<Order> = [],
   waiting: List<(Int, Order)> = [],  // A request's line is its transaction number too.
   rows: List<ModelRow> = [],
   events: List<ModelEvent> = [],
+  doubts: List<ModelDoubt> = [],
   remarks: List<Text> = [],
 }
 
@@ -121,6 +125,7 @@ fn Model.respond(edit self, line: Int, order: Order, response: Response) {
   if response == :accepts { @accepted.push(order) }
   if response is :refuses | :aborts {
     @remarks.push("note: the S2F{function} on line {line} was refused")
+    @doubts.retain(doubt => doubt.raised_by != line)
   }
 }
 
@@ -241,6 +246,21 @@ fn Model.send_event(edit self, occasion: Occasion, faulty: ReportNumber?, fault:
     has_layer: layer != "",
     is_partial,
   })
+
+  if run == "" or layer == "" { return }
+  for (report, fields) in sent {
+    if @readings(occasion.event, report, fields) is not none { @raise_doubts(report) }
+  }
+}
+
+fn Model.raise_doubts(edit self, report: ReportNumber) {
+  used = @latest_layout(report)
+  for (raised_by, order) in @waiting {
+    :define(named, layout) = order else continue
+    if named == report and layout != used and layout.quantities().size == used.quantities().size {
+      @doubts.push(ModelDoubt { line: @lines.size, report, raised_by })
+    }
+  }
 }
 
 fn Model.agreed(edit self, readings: [(Quantity, Text)], quantity: Quantity) -> Text {
@@ -272,8 +292,9 @@ fn modeled(happenings: [Happening]) -> Model {
     match happening {
       :accepted(order) => model.ask(order, :accepts)
       :asked(order, response) => model.ask(order, response)
-      :late_acceptance => if model.waiting.pop() is some((line, order)) {
-        model.respond(line, order, :accepts)
+      :late_response(response, is_oldest) => if not model.waiting.is_empty() {
+        (line, order) = model.waiting.remove(if is_oldest { 0 } else { model.waiting.size - 1 })
+        model.respond(line, order, response)
       }
       :resubscription => for order in subscription { model.ask(order, :accepts) }
       :event(occasion) => model.send_event(occasion, none, none)
@@ -284,6 +305,11 @@ fn modeled(happenings: [Happening]) -> Model {
   for (line, order) in model.waiting {
     sent = "the S2F{function_of(order)} on line {line}"
     model.remarks.push("warning: {sent} has no reply, so it isn't counted as accepted")
+  }
+
+  for doubt in model.doubts {
+    text = "warning: line {doubt.line}: report {doubt.report} may have been redefined"
+    model.remarks.push_unique(text)
   }
 
   runs = model.rows.map(row => copy row.run)
@@ -505,6 +531,9 @@ fn Model.findings(self, run: Str, recipe: ModelRecipe) -> List<Text> {
     is_near = placed_runs(@events[..at]).last() == run or placed_runs(@events[at..]).first() == run
     counts = event.run == run or (event.run is none and is_near)
     if event.is_partial and counts { findings.push("  line {event.line}: data left out") }
+    if @doubts.any(doubt => doubt.line == event.line) {
+      findings.push("  line {event.line}: definition in doubt")
+    }
   }
 
   findings
@@ -580,6 +609,25 @@ test "checking matches the model, whatever comes around runs that would pass" (
   recipe = ModelRecipe { common: [:drifted, :wide, none], layers: [own, own], fits_north: true }
   happenings = earlier + [Happening.resubscription] + complete_runs() + later
   expect_checked_as_modeled(happenings, recipe, is_broken: false)
+}
+
+test "both commands match the model, whatever becomes of two S2F33s that wait amid events" {
+  south = Occasion { event: 500, run: :south, layer: 9, has_drifted: false }
+  north = Occasion { ..south, run: :north }
+  happenings: List<Happening> = [
+    :event(north),
+    :asked(:define(11, :swapped), :waits),
+    :event(south),
+    :asked(:define(each(10, 11), each(Layout.all)), :waits),
+    :faulty_event(south, 11, each(:missing, :short, :contradicted)),
+    :faulty_event(Occasion { ..south, layer: 10 }, 10, :contradicted),
+    :late_response(each(Response.all), is_oldest: each(true, false)),
+    :event(north),
+    :late_response(each(Response.all), is_oldest: true),
+    :event(south),
+  ]
+  expect_as_modeled(happenings)
+  expect_checked_as_modeled(happenings, one_free_layer, is_broken: each(false, true))
 }
 
 // This goes through the text that the claims stop at, from one command's output to the other's
