@@ -1,11 +1,12 @@
 // Pairs the host's requests with the chamber's replies, and keeps the setup that was accepted.
+import ./doubts { Doubts, Sighting }
 import ./other_requests { OtherFunction, OtherRequests }
 import ./protocol { Kind, Reply }
-import ./setup { Change, Setup }
+import ./setup { Change, Definition, ReportId, Setup }
 import ./sml { Message }
 
 // `change` is none if the request couldn't be read, which only matters if it's accepted.
-pub data Sent { line: Int, kind: Kind, transaction: u32?, change: Change? }
+pub data Sent { line: Int, kind: Kind, transaction: u32?, change: Change?, sightings_before: Size }
 
 pub Sent is Shown {
   fn text(self) -> Text { "the S2F{@kind.function} on line {@line}" }
@@ -21,7 +22,10 @@ pub type Conversation {
   pub readonly unanswered: List<Sent>,
   pub readonly others: OtherRequests = OtherRequests.new(),
   latest_transaction: u32 = 0,
+  // A request's doubts are only raised here once it's too late for a refusal to remove them.
+  lasting_doubts: Doubts = Doubts.new(),
 }
+  claim every sent in @unanswered { sent.sightings_before <= @lasting_doubts.sightings.size }
 
 pub fn Conversation.new() -> Conversation { Conversation { setup: Setup.new(), unanswered: [] } }
 
@@ -34,9 +38,9 @@ pub fn Conversation.hear(edit self, line: Int, message: Message) -> Refusal? {
   claim every kind: Kind {
     if message.stream == 2 and message.function == kind.function {
       change = protocol.read_change(kind, message.body)
-      succeeds
-        and @unanswered
-          == old @unanswered + [Sent { line, kind, transaction: message.transaction, change }]
+      sightings_before = @lasting_doubts.sightings.size
+      sent = Sent { line, kind, transaction: message.transaction, change, sightings_before }
+      succeeds and @unanswered == old @unanswered + [sent]
     }
   }
 
@@ -80,9 +84,26 @@ pub fn Conversation.hear(edit self, line: Int, message: Message) -> Refusal? {
     }
   }
 
+  // A refusal or an abort removes the doubt that its own request raised. Nothing else does.
+  claim @lasting_doubts.sightings == old @lasting_doubts.sightings
+  claim every at, seen in @lasting_doubts.sightings {
+    @doubts_at(at, seen)
+      == ((old @lasting_doubts).has(at) or any sent in old @unanswered {
+        sent.casts_doubt(at, seen) and not (succeeds and refuses(message, sent))
+      })
+  }
+
   if protocol.request_kind(message) is some(kind) {
     change = protocol.read_change(kind, message.body)
-    @unanswered.push(Sent { line, kind, transaction: message.transaction, change })
+    sightings_before = @lasting_doubts.sightings.size
+    @unanswered.push(Sent {
+      line,
+      kind,
+      transaction: message.transaction,
+      change,
+      sightings_before,
+    })
+
     if message.transaction is some(number) { @latest_transaction = number }
     return none
   }
@@ -93,6 +114,10 @@ pub fn Conversation.hear(edit self, line: Int, message: Message) -> Refusal? {
   position = try find_request(@unanswered, line, reply)
   if rival is some(other) { fail ambiguous(line, @unanswered[position], "{other}") }
   request = @unanswered.remove(position)
+  if reply.answer is :accepted | :unreadable {
+    @lasting_doubts.raise(request.change, request.sightings_before)
+  }
+
   match reply.answer {
     :accepted => {
       change = request.change
@@ -152,6 +177,58 @@ fn ambiguous(line: Int, request: Sent, other: Str) -> Unclear {
 
 fn answers(reply: Reply, sent: Sent) -> Bool {
   reply.transaction == sent.transaction and (reply.kind is none or reply.kind == sent.kind)
+}
+
+spec fn Sent.casts_doubt(self, at: Size, seen: Sighting) -> Bool {
+  at >= @sightings_before and doubts.rearranges(@change, seen.read_by)
+}
+
+spec fn Conversation.doubts_at(self, at: Size, seen: Sighting) -> Bool {
+  @lasting_doubts.has(at) or any sent in @unanswered { sent.casts_doubt(at, seen) }
+}
+
+pub spec fn Conversation.is_in_doubt(self, sighting: Sighting) -> Bool {
+  any at, seen in @lasting_doubts.sightings { seen == sighting and @doubts_at(at, seen) }
+}
+
+pub spec fn Conversation.may_rearrange(self, read_by: Definition) -> Bool {
+  any sent in @unanswered { doubts.rearranges(sent.change, read_by) }
+}
+
+// Takes in a report that was just read.
+pub fn Conversation.see(edit self, line: Int, run: Str, report: ReportId) {
+  require @setup.reports.has(report)
+  claim identical(self, Conversation { ..old self, lasting_doubts: @lasting_doubts })
+
+  // It's in doubt exactly if a waiting request would rearrange it.
+  claim every sighting: Sighting {
+    read_by = Definition { report, variables: @setup.reports[report] }
+    is_new = sighting == Sighting { line, run, read_by } and @may_rearrange(read_by)
+    @is_in_doubt(sighting) == ((old self).is_in_doubt(sighting) or is_new)
+  }
+
+  if @unanswered.is_empty() { return }
+  read_by = Definition { report, variables: @setup.reports[report] }
+  @lasting_doubts.see(Sighting { line, run, read_by })
+}
+
+// The reports that are in doubt if no more replies come, in order.
+pub fn Conversation.in_doubt(self) -> List<Sighting> {
+  claim every sighting: Sighting { result.has(sighting) == @is_in_doubt(sighting) }
+
+  var raised = copy @lasting_doubts
+  for count, sent in @unanswered {
+    invariant raised.sightings == @lasting_doubts.sightings
+    invariant every at, seen in raised.sightings {
+      raised.has(at)
+        == (@lasting_doubts.has(at)
+          or any done in @unanswered[..count] { done.casts_doubt(at, seen) })
+    }
+
+    raised.raise(sent.change, sent.sightings_before)
+  }
+
+  raised.list()
 }
 
 pub spec fn Conversation.awaits(self, number: u32) -> Bool {
