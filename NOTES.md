@@ -27,7 +27,7 @@ None.
 17. With `--run`, another run's verdict never changes the exit code.
 18. Without `--run`, no run and no warning is hidden.
 19. No column is filled by an event that I didn't ask it of.
-20. No run passes if an event known to be its own was left out.
+20. No run passes if an event known to be its own was left out, or has a report in doubt.
 
 ## Other rules
 Planning:
@@ -61,6 +61,9 @@ Decoding:
 - One wrong value leaves out its whole report. The event's other reports are kept, if they give the
   run and the layer. A blank run counts as none.
 - A variable that one event gives two different values is left out.
+- Any usable report can be in doubt, even one with nothing that I asked for. If an S2F33 names a
+  report twice, its last entry counts. One that can't be read puts nothing in doubt.
+- An event gets one warning for each report in doubt. These come after the other remarks with a line.
 - Events about the same run and layer fill in one row. If they disagree, the later one starts
   another row, with a warning.
 - Floats are printed and compared as they were logged, so 1.0 and 1.00 disagree.

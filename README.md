@@ -68,6 +68,11 @@ An event fills only the columns that the request asks of that event, whichever o
 carries them. Any other value is skipped, with no type check and no warning. So **older runs need
 their older request:** keep a copy of it if you move a variable to another event.
 
+A usable report is *in doubt* if a waiting S2F33 would give it as many variables, but other ones or
+another order. It's still read by the accepted definition, but if its event goes into a table, that
+run gets a warning, such as `line 8: report 11 may have been redefined`. A later refusal or abort of
+that S2F33 removes the doubt that it raised. Nothing else does.
+
 ## Checking
 
     out/coating check examples/request.json examples/recipes.json examples/conversation.sml
@@ -96,13 +101,15 @@ only `ZZ-1: HOLD (no recipe)`.
 | `layer 2: no pressure` | A row lacks a variable that has a pair, even of nulls. | HOLD |
 | `layer 2: thickness 34.1 is above 34` | Likewise `is below`. | FAIL |
 | `line 9: data left out` | One of the run's events was left out, or had a report or a variable left out, even if others fill the row. Or one beside them has no known run (see "Limits"). | HOLD |
+| `line 9: definition in doubt` | An event in the run's table has a report in doubt. | HOLD |
 | `line 12: reading stopped` | After an error, for every run. | HOLD |
 
 An event whose run is known, but not its layer, counts against that run alone, even if the run's
 table starts later. Its warnings are that run's. It makes no row or table.
 
 Layer findings come first, by layer number: the count of rows, and then row by row, in column order.
-Line findings follow by line number, with the stop last. A run's identical findings are printed once.
+Line findings follow by line number, and on one line in the order above, with the stop last. A run's
+identical findings are printed once.
 
 ## One run alone
 
@@ -276,6 +283,9 @@ reports, their links to events, and which events are enabled.
 - A requested event adds just the measurements that its usable reports agree on, under the run and
   the layer that they agree on. No earlier value is overwritten or lost, and each value goes under
   its own variable's heading.
+- A usable report of an event that goes into a table is in doubt exactly when a waiting S2F33 would
+  give it as many variables, but other ones or another order. Only that request's refusal or abort
+  removes its doubt. A run with a report that's still in doubt at the end gets a warning.
 - Without `--run`, there's a warning and the exit code isn't 0 if a requested event is left out, or
   one of its reports or variables is.
 
@@ -283,7 +293,8 @@ reports, their links to events, and which events are enabled.
 [omissions.stet](src/omissions.stet), [commands.stet](src/commands.stet))
 - Of the recipes that were read, a run gets the one with the longest prefix that fits, if any does.
 - A run passes exactly when it has just its recipe's layers, one row each, with every limited value
-  present and within its limits, no left-out data counts against it, and there was no error.
+  present and within its limits, no left-out data counts against it, none of its reports is in
+  doubt, and there was no error.
 - It fails exactly when it has a recipe, and a layer outside that or a value outside its limits.
   Which of two decimals is larger is left to Stet's library, and is only tested.
 - An event with a report or a variable left out, or whose layer is lost, counts against its own run

@@ -1,12 +1,13 @@
 // What each command makes of its inputs. Reading and printing are left to main.
 import ./conversation { Conversation, Unclear }
 import ./decode
+import ./doubts { Sighting }
 import ./layers { Entry, Layers, Run }
 import ./omissions { Omissions }
 import ./plan
 import ./protocol
 import ./recipes { Recipes }
-import ./request { Request }
+import ./request { Request, Variable }
 import ./setup { Setup }
 import ./sml { Message, SyntaxError }
 import ./subjects { Subject, Timeline }
@@ -46,9 +47,32 @@ fn Outcome.remark(edit self, severity: Severity, text: Str, subject: Subject = :
 
 fn Outcome.warn(edit self, line: Int, warnings: Warnings) {
   claim warnings.texts.is_empty() or @warns_about(warnings.subject)
-  claim @keeps_warnings(old self)
+  claim @keeps_warnings(old self) and @errors() == (old self).errors()
 
   for text in warnings.texts { @remark(:warning, "line {line}: {text}", warnings.subject) }
+}
+
+fn Outcome.warn_of_doubts(edit self, doubted: [Sighting]) {
+  claim every seen in doubted { @warns_about(:run(seen.run)) }
+  claim @keeps_warnings(old self) and @errors() == (old self).errors()
+
+  for seen in doubted {
+    text = "line {seen.line}: report {seen.read_by.report} may have been redefined"
+    @remark(:warning, text, :run(seen.run))
+  }
+}
+
+fn Outcome.warn_of_empty_cells(edit self, runs: [Run], columns: [Variable]) {
+  claim @keeps_warnings(old self) and @errors() == (old self).errors()
+
+  for run in runs {
+    for row in run.rows {
+      missing = columns.filter(column => not row.cells.has(column.id)).map(column => column.name)
+      if missing.is_empty() { continue }
+      text = "run {run.name}, layer {row.layer} has no {missing.join(" or ")}"
+      @remark(:warning, text, :run(run.name))
+    }
+  }
 }
 
 fn Outcome.has_error(self) -> Bool { @remarks.any(remark => remark.severity == :error) }
@@ -61,7 +85,7 @@ pub fn write_plan(wanted: Request, log: Str) -> Outcome {
   }
 
   var outcome = Outcome {}
-  history = replay(log, edit outcome, (_, _, _) => Warnings {}).history
+  history = replay(log, edit outcome, (_, _, edit _history) => Warnings {}).history
   if outcome.has_error() { return outcome }
 
   planned = plan.make(wanted, history.setup)
@@ -148,9 +172,12 @@ pub fn write_verdicts(wanted: Request, known: Recipes, log: Str, only: Text? = n
   var outcome = Outcome {}
   decoded = select(read_runs(wanted, log, edit outcome), only, edit outcome)
   columns = wanted.measurements()
+  doubted_by_run = decoded.doubted.group_by(seen => seen.run)
   judgments = decoded.runs.map(run => {
     omitted_lines = decoded.omitted.against(run.name)
-    verdicts.judge(run, known.for_run(run.name), columns, omitted_lines, decoded.stop_line)
+    doubted_lines = doubted_by_run.get(run.name)?.map(seen => seen.line) else []
+    fitting = known.for_run(run.name)
+    verdicts.judge(run, fitting, columns, omitted_lines, doubted_lines, decoded.stop_line)
   })
 
   prove every at, run in decoded.runs {
@@ -162,7 +189,13 @@ pub fn write_verdicts(wanted: Request, known: Recipes, log: Str, only: Text? = n
   outcome
 }
 
-data Decoded { runs: List<Run>, omitted: Omissions, timeline: Timeline, stop_line: Int? }
+data Decoded {
+  runs: List<Run>,
+  omitted: Omissions,
+  doubted: List<Sighting>,
+  timeline: Timeline,
+  stop_line: Int?,
+}
 
 spec fn is_selected(run: Text, only: Text?) -> Bool { only is none or only == run }
 
@@ -190,6 +223,8 @@ spec fn Outcome.keeps_warnings(self, earlier: Outcome) -> Bool {
   }
 }
 
+spec fn Outcome.errors(self) -> [Remark] { @remarks.filter(remark => remark.severity == :error) }
+
 spec fn all_pass(wanted: Request, known: Recipes, decoded: Decoded, only: Text?) -> Bool {
   (any run in decoded.runs { is_selected(run.name, only) }) and every run in decoded.runs {
     if is_selected(run.name, only) { is_releasable(run, wanted, known, decoded) }
@@ -201,6 +236,7 @@ spec fn is_releasable(run: Run, wanted: Request, known: Recipes, decoded: Decode
     and verdicts.follows(run.rows, recipe, wanted.measurements())
     and decoded.stop_line is none
     and every line: Int { not decoded.omitted.counts(run.name, line) }
+    and every seen in decoded.doubted { seen.run != run.name }
 }
 
 spec fn breaks_recipe(run: Run, wanted: Request, known: Recipes) -> Bool {
@@ -221,6 +257,7 @@ fn select(take decoded: Decoded, only: Text?, edit outcome: Outcome) -> Decoded 
   }
 
   claim identical(result.omitted, old decoded.omitted) and result.stop_line == old decoded.stop_line
+  claim result.doubted == old decoded.doubted
   claim every run in result.runs {
     is_selected(run.name, only) and any was in old decoded.runs { identical(was, run) }
   }
@@ -263,9 +300,19 @@ fn select(take decoded: Decoded, only: Text?, edit outcome: Outcome) -> Decoded 
 
 // Reads each run's layers, and remarks on whatever is amiss with them.
 fn read_runs(wanted: Request, log: Str, edit outcome: Outcome) -> Decoded {
+  claim every entry: Entry {
+    if layers.shows(result.runs, entry) { decode.fits_column(wanted, entry.variable, entry.value) }
+  }
+
   claim every gather(message: _) returned warnings {
     warnings.texts.is_empty() or outcome.warns_about(warnings.subject)
   }
+
+  // Each report that's still in doubt at the end is passed on, and its run gets a warning.
+  claim last replay returned heard
+    and every seen: Sighting { result.doubted.has(seen) == heard.history.is_in_doubt(seen) }
+
+  claim every seen in result.doubted { outcome.warns_about(:run(seen.run)) }
 
   // An error is about the conversation, so it's never hidden.
   claim every remark in outcome.remarks {
@@ -277,30 +324,25 @@ fn read_runs(wanted: Request, log: Str, edit outcome: Outcome) -> Decoded {
   claim outcome.has_error() == ((old outcome).has_error() or result.stop_line is not none)
 
   var gathered = Layers.new(), omitted = Omissions.new(), timeline = Timeline.new()
-  replayed = replay(log, edit outcome, (line, message, current) => {
+  replayed = replay(log, edit outcome, (line, message, edit history) => {
     invariant every entry: Entry {
       if gathered.holds(entry) { decode.fits_column(wanted, entry.variable, entry.value) }
     }
 
-    gather(edit gathered, edit omitted, edit timeline, wanted, current, line, message)
+    gather(edit gathered, edit omitted, edit timeline, edit history, wanted, line, message)
   })
 
-  runs = gathered.runs()
-  columns = wanted.measurements()
-  for run in runs {
-    for row in run.rows {
-      missing = columns.filter(column => not row.cells.has(column.id)).map(column => column.name)
-      if missing.is_empty() { continue }
-      text = "run {run.name}, layer {row.layer} has no {missing.join(" or ")}"
-      outcome.remark(:warning, text, :run(run.name))
-    }
-  }
+  // These warnings wait until now, since any later refusal could have removed a doubt.
+  doubted = replayed.history.in_doubt()
+  outcome.warn_of_doubts(doubted)
 
+  runs = gathered.runs()
+  outcome.warn_of_empty_cells(runs, wanted.measurements())
   if runs.is_empty() {
     outcome.remark(:note, "the requested events reported no layers")
   }
 
-  Decoded { runs, omitted, timeline, stop_line: replayed.stop_line }
+  Decoded { runs, omitted, doubted, timeline, stop_line: replayed.stop_line }
 }
 
 spec fn reports(wanted: Request, current: Setup, message: Message, entry: Entry) -> Bool {
@@ -325,16 +367,19 @@ spec fn is_placed(wanted: Request, current: Setup, message: Message, run: Text) 
 // The warnings about one event.
 data Warnings { texts: List<Text> = [], subject: Subject = :conversation }
 
-// Records a requested event's measurements and omissions, and returns the warnings about it.
+// Records a requested event's measurements, omissions and reports, and returns the warnings about
+// it.
 fn gather(
   edit gathered: Layers,
   edit omitted: Omissions,
   edit timeline: Timeline,
+  edit history: Conversation,
   wanted: Request,
-  current: Setup,
   line: Int,
   message: Message,
 ) -> Warnings {
+  spec current = old history.setup
+  claim identical(history.setup, current) and history.unanswered == old history.unanswered
   claim every entry: Entry {
     gathered.holds(entry)
       == ((old gathered).holds(entry) or reports(wanted, current, message, entry))
@@ -401,6 +446,17 @@ fn gather(
     == ((any run: Text { belongs_to(wanted, current, message, run) })
       or (protocol.event_in(message) is some(event) and not wanted.links.has(event.id)))
 
+  // If it goes into a table, just its usable reports that a waiting S2F33 would rearrange are in
+  // doubt.
+  claim every seen: Sighting {
+    is_new = seen.line == line
+      and is_placed(wanted, current, message, seen.run)
+      and protocol.event_in(message) is some(event)
+      and decode.carries(wanted, current, event, seen.read_by.report)
+      and history.may_rearrange(seen.read_by)
+    history.is_in_doubt(seen) == ((old history).is_in_doubt(seen) or is_new)
+  }
+
   proof if message.is_in_range() and protocol.event_in(message) is some(sent) {
     decode.measurements_fit(wanted, current, sent)
   }
@@ -409,7 +465,7 @@ fn gather(
   sample = {
     event = protocol.read_event(message)
     if not wanted.links.has(event.id) { return Warnings {} }
-    decode.sample(wanted, current, event, edit warnings)
+    decode.sample(wanted, history.setup, event, edit warnings)
   } catch failure {
     (reason, subject): (Text, Subject) = match failure {
       decode.LostLayer(lost) => {
@@ -429,6 +485,7 @@ fn gather(
   // Each warning so far is about a report or a variable that was left out.
   omitted.add_placed(line, sample.run, is_partial: not warnings.is_empty())
   timeline.add(sample.run)
+  history.see(line, sample.run, sample.usable_reports)
   if gathered.add(sample) == :conflicts {
     warnings.push("run {sample.run}, layer {sample.layer} has new values, so it gets another row")
   }
@@ -439,17 +496,19 @@ fn gather(
 data Replayed { history: Conversation, stop_line: Int? }
 
 // Follows a log to its end, or to the first error, after which nothing in it can be trusted.
-// `on_event` gets each event report with its line and the setup in force, and returns its warnings.
+// `on_event` gets each event report with its line and the history so far, and returns its warnings.
 fn replay(
   log: Str,
   edit outcome: Outcome,
-  on_event: fn(Int, Message, Setup) -> Warnings,
+  on_event: fn(Int, Message, edit Conversation) -> Warnings,
 ) -> Replayed {
   var reader = sml.Reader.new(log), history = Conversation.new()
   {
     while reader.next() is some(message) {
+      invariant outcome.errors() == (old outcome).errors()
+
       if protocol.is_event(message) {
-        warnings = on_event(reader.line, message, history.setup)
+        warnings = on_event(reader.line, message, edit history)
         outcome.warn(reader.line, warnings)
       } else if history.hear(reader.line, message) is some(refusal) {
         outcome.remark(:note, "{refusal.request} was refused: {refusal.reason}")
@@ -466,6 +525,8 @@ fn replay(
   }
 
   for sent in history.unanswered {
+    invariant outcome.errors() == (old outcome).errors()
+
     outcome.remark(:warning, "{sent} has no reply, so it isn't counted as accepted")
   }
 

@@ -531,7 +531,7 @@ fn Model.findings(self, run: Str, recipe: ModelRecipe) -> List<Text> {
     is_near = placed_runs(@events[..at]).last() == run or placed_runs(@events[at..]).first() == run
     counts = event.run == run or (event.run is none and is_near)
     if event.is_partial and counts { findings.push("  line {event.line}: data left out") }
-    if @doubts.any(doubt => doubt.line == event.line) {
+    if event.run == run and @doubts.any(doubt => doubt.line == event.line) {
       findings.push("  line {event.line}: definition in doubt")
     }
   }

@@ -191,25 +191,39 @@ pub spec fn Conversation.is_in_doubt(self, sighting: Sighting) -> Bool {
   any at, seen in @lasting_doubts.sightings { seen == sighting and @doubts_at(at, seen) }
 }
 
+// Whether it's an accepted definition that a waiting request would rearrange.
 pub spec fn Conversation.may_rearrange(self, read_by: Definition) -> Bool {
-  any sent in @unanswered { doubts.rearranges(sent.change, read_by) }
+  @setup.reports.get(read_by.report) == read_by.variables
+    and any sent in @unanswered { doubts.rearranges(sent.change, read_by) }
 }
 
-// Takes in a report that was just read.
-pub fn Conversation.see(edit self, line: Int, run: Str, report: ReportId) {
-  require @setup.reports.has(report)
+// Takes in the usable reports of an event that went into a run's table.
+pub fn Conversation.see(edit self, line: Int, run: Str, reports: [ReportId]) {
+  proved require every report in reports { @setup.reports.has(report) }
   claim identical(self, Conversation { ..old self, lasting_doubts: @lasting_doubts })
-
-  // It's in doubt exactly if a waiting request would rearrange it.
-  claim every sighting: Sighting {
-    read_by = Definition { report, variables: @setup.reports[report] }
-    is_new = sighting == Sighting { line, run, read_by } and @may_rearrange(read_by)
-    @is_in_doubt(sighting) == ((old self).is_in_doubt(sighting) or is_new)
-  }
+  claim @adds_doubts(old self, line, run, reports)
 
   if @unanswered.is_empty() { return }
-  read_by = Definition { report, variables: @setup.reports[report] }
-  @lasting_doubts.see(Sighting { line, run, read_by })
+  for at, report in reports {
+    invariant @adds_doubts(old self, line, run, reports[..at])
+
+    read_by = Definition { report, variables: @setup.reports[report] }
+    @lasting_doubts.see(Sighting { line, run, read_by })
+  }
+}
+
+// Each of these reports is in doubt exactly if a waiting request would rearrange it.
+spec fn Conversation.adds_doubts(
+  self,
+  earlier: Conversation,
+  line: Int,
+  run: Str,
+  reports: [ReportId],
+) -> Bool {
+  every seen: Sighting {
+    is_new = seen.line == line and seen.run == run and reports.has(seen.read_by.report)
+    @is_in_doubt(seen) == (earlier.is_in_doubt(seen) or (is_new and @may_rearrange(seen.read_by)))
+  }
 }
 
 // The reports that are in doubt if no more replies come, in order.

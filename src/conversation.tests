@@ -192,7 +192,7 @@ fn expect_doubted_as_modeled(turns: [Turn]) {
       :report(number) => {
         report = ReportId(number)
         used = conversation.setup.reports.get(report) else continue
-        conversation.see(now, "R", report)
+        conversation.see(now, "R", [report])
         for _, (asked, change) in waiting {
           var tried = copy conversation.setup
           tried.apply(change)
@@ -217,7 +217,7 @@ test "only an S2F33's last entry for a report can put it in doubt" {
 
 test "a doubt outlasts an unclear reply, and the refusal of something else" {
   var conversation = heard([define("1: 7 8"), "S2F34 <B 0>.", define("1: 8 7"), "S2F41 W ."])
-  conversation.see(5, "R", ReportId(1))
+  conversation.see(5, "R", [ReportId(1)])
   reply = each("S2F34 <U1 3>.", "S2F0 .", "S2F0 #9 .", "S2F34 #9 <B 3>.", "S2F36 <B 3>.", "S9F7 .")
   _ = conversation.hear(6, helpers.message(reply)) catch _ { none }
   expect conversation.in_doubt().map(seen => seen.line) == [5]

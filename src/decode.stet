@@ -7,7 +7,12 @@ import ./request { Request }
 import ./setup { EventId, ReportId, Setup, VariableId }
 
 // What one event says about one layer.
-pub data Sample { run: Text, layer: i128, measurements: Map<VariableId, Value> }
+pub data Sample {
+  run: Text,
+  layer: i128,
+  measurements: Map<VariableId, Value>,
+  usable_reports: List<ReportId> = [],
+}
 
 data Reading { variable: VariableId, value: Value }
 
@@ -33,6 +38,12 @@ pub fn sample(wanted: Request, current: Setup, event: Event, edit warnings: List
     }
   }
 
+  claim if succeeds {
+    every report: ReportId {
+      result.usable_reports.has(report) == carries(wanted, current, event, report)
+    }
+  }
+
   // A run that its usable reports agree on is passed on, even if its layer is lost.
   claim every run: Text {
     (fails LostLayer(lost) and lost.run == run)
@@ -44,11 +55,12 @@ pub fn sample(wanted: Request, current: Setup, event: Event, edit warnings: List
     (warnings.size > old warnings.size) == leaves_out(wanted, current, event)
   }
 
-  var values = event_values(wanted, current, event, edit warnings)
+  var usable_reports = List<ReportId>()
+  var values = event_values(wanted, current, event, edit usable_reports, edit warnings)
   run = "{values.swap_remove(wanted.run.id) else fail unknown_run()}"
   if run.is_blank() { fail unknown_run() }
   some(:integer(layer)) = values.swap_remove(wanted.layer.id) else fail LostLayer { run }
-  Sample { run, layer, measurements: values }
+  Sample { run, layer, measurements: values, usable_reports }
 }
 
 fn unknown_run() -> Rejected { Rejected { reason: "its run isn't known" } }
@@ -57,9 +69,14 @@ fn event_values(
   wanted: Request,
   current: Setup,
   event: Event,
+  edit used: List<ReportId>,
   edit warnings: List<Text>,
 ) -> Map<VariableId, Value> {
   claim succeeds == (event.contents is :list(_))
+  claim every report: ReportId {
+    used.has(report) == ((old used).has(report) or carries(wanted, current, event, report))
+  }
+
   claim if succeeds {
     every variable: VariableId {
       every value: Value {
@@ -72,7 +89,7 @@ fn event_values(
     (warnings.size > old warnings.size) == leaves_out(wanted, current, event)
   }
 
-  readings = usable_readings(wanted, current, event.id, event.reports(), edit warnings)
+  readings = usable_readings(wanted, current, event.id, event.reports(), edit used, edit warnings)
   prove every variable: VariableId {
     every value: Value {
       reads(readings, variable, value) == event_gives(wanted, current, event, variable, value)
@@ -91,6 +108,7 @@ fn usable_readings(
   current: Setup,
   event: EventId,
   reports: [Item],
+  edit used: List<ReportId>,
   edit warnings: List<Text>,
 ) -> List<Reading> {
   claim every variable: VariableId {
@@ -98,6 +116,12 @@ fn usable_readings(
       reads(result, variable, value)
         == any item in reports { gives(wanted, current, event, item, variable, value) }
     }
+  }
+
+  claim every id: ReportId {
+    used.has(id)
+      == ((old used).has(id)
+        or any item in reports { is_usable_as(wanted, current, event, item, id) })
   }
 
   // Each report that's left out gets a warning of its own.
@@ -113,11 +137,18 @@ fn usable_readings(
       }
     }
 
-    labeled = read_and_label(wanted, current, event, item) catch rejected {
+    invariant every id: ReportId {
+      used.has(id)
+        == ((old used).has(id)
+          or any done in reports[..at] { is_usable_as(wanted, current, event, done, id) })
+    }
+
+    (report, labeled) = read_and_label(wanted, current, event, item) catch rejected {
       warnings.push("a report was left out: {rejected.reason}")
       continue
     }
 
+    used.push_unique(report)
     readings.append(labeled)
   }
 
@@ -128,17 +159,24 @@ spec fn reads(readings: [Reading], variable: VariableId, value: Value) -> Bool {
   any reading in readings { reading.variable == variable and reading.value == value }
 }
 
-fn read_and_label(wanted: Request, current: Setup, event: EventId, item: Item) -> List<Reading> {
+fn read_and_label(
+  wanted: Request,
+  current: Setup,
+  event: EventId,
+  item: Item,
+) -> (ReportId, List<Reading>) {
   claim succeeds == is_usable(wanted, current, event, item)
+  claim if succeeds { is_usable_as(wanted, current, event, item, result.0) }
   claim if succeeds {
     every variable: VariableId {
       every value: Value {
-        reads(result, variable, value) == gives(wanted, current, event, item, variable, value)
+        reads(result.1, variable, value) == gives(wanted, current, event, item, variable, value)
       }
     }
   }
 
-  label(wanted, current, event, protocol.read_report(item))
+  report = protocol.read_report(item)
+  (report.id, label(wanted, current, event, report))
 }
 
 // Returns a report's values that were asked of its event. One that doesn't fit rejects the whole

@@ -975,3 +975,19 @@ test "a reordering that's accepted after an event holds that event's run" with s
     }
   })
 }
+
+test "a doubt comes after its own line's left-out data, and before a later line's" with scenarios {
+  log = [
+    define("10: 1002 1001, {reversed_report}"),
+    good_run("AR-1").replace("\n", " ") + "S6F11 .\n",
+    "S6F11 . S2F34 <U1 3> .\n",
+  ]
+  printed = [
+    "AR-1: HOLD (AR2)",
+    "  line 8: data left out",
+    "  line 8: definition in doubt",
+    "  line 9: data left out",
+    "  line 9: reading stopped",
+  ]
+  with_tool(() => expect_verdicts(log, 2, printed))
+}

@@ -19,6 +19,24 @@ spec fn is_usable(wanted: Request, current: Setup, event: EventId, report: Item)
     }
 }
 
+spec fn is_usable_as(
+  wanted: Request,
+  current: Setup,
+  event: EventId,
+  report: Item,
+  id: ReportId,
+) -> Bool {
+  is_usable(wanted, current, event, report)
+    and report is :list([first, _])
+    and protocol.id_in(first) == u64(id)
+}
+
+// Whether the event has a usable report with this id.
+pub spec fn carries(wanted: Request, current: Setup, event: Event, id: ReportId) -> Bool {
+  event.contents is :list(reports)
+    and any report in reports { is_usable_as(wanted, current, event.id, report, id) }
+}
+
 // Whether the variable was asked of the event, and a usable report has this value at its position.
 spec fn gives(
   wanted: Request,

@@ -14,7 +14,11 @@ pub table Verdict | word: Str | exit_code: u8 {
   failed          | "FAIL"    | 4
 }
 
-pub type Finding = layer(i128, Fault) | left_out(line: Int) | stopped(line: Int)
+pub type Finding =
+  | layer(i128, Fault)
+  | left_out(line: Int)
+  | in_doubt(line: Int)
+  | stopped(line: Int)
 
 pub type Fault =
   | not_in_recipe
@@ -57,15 +61,18 @@ pub fn judge(
   fitting: read Recipe?,
   columns: [Variable],
   omitted_lines: [Int],
+  doubted_lines: [Int],
   stop_line: Int?,
 ) -> Judgment {
   claim result.run == run.name and result.recipe == fitting?.name
 
-  // A run passes exactly when it follows its recipe, with nothing left out and no error.
+  // A run passes exactly when it follows its recipe, with nothing left out or in doubt, and no
+  // error.
   claim (result.verdict() == :passed)
     == (fitting is some(recipe)
       and follows(run.rows, recipe, columns)
       and omitted_lines.is_empty()
+      and doubted_lines.is_empty()
       and stop_line is none)
 
   // It fails exactly when one of its rows breaks the recipe, whatever else is in doubt.
@@ -74,9 +81,19 @@ pub fn judge(
 
   recipe = fitting else return Judgment { run: run.name, recipe: none, findings: [] }
   var findings = layer_findings(run.rows, recipe, columns)
-  findings.append(omitted_lines.map(line => Finding.left_out(line)))
+  findings.append(event_findings(omitted_lines, doubted_lines))
   if stop_line is some(line) { findings.push(:stopped(line)) }
   Judgment { run: run.name, recipe: recipe.name, findings }
+}
+
+// They're in the order of their lines, and on one line left-out data comes first.
+fn event_findings(omitted_lines: [Int], doubted_lines: [Int]) -> List<Finding> {
+  claim result.size == omitted_lines.size + doubted_lines.size
+  claim not result.any(is_failure)
+
+  omissions = omitted_lines.map(line => (line, Finding.left_out(line)))
+  doubts = doubted_lines.map(line => (line, Finding.in_doubt(line)))
+  (omissions + doubts).sorted_by(((line, _)) => line).map(((_, finding)) => copy finding)
 }
 
 fn layer_findings(rows: [Row], recipe: Recipe, columns: [Variable]) -> List<Finding> {
@@ -164,6 +181,7 @@ fn describe(finding: Finding) -> Text {
   match finding {
     :layer(layer, fault) => "layer {layer}: {describe_fault(fault)}"
     :left_out(line) => "line {line}: data left out"
+    :in_doubt(line) => "line {line}: definition in doubt"
     :stopped(line) => "line {line}: reading stopped"
   }
 }

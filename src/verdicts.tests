@@ -8,7 +8,7 @@ fn judged(format: Format, word: Str, pair: Str, name: Str = "R") -> Text {
   known = recipes.parse(source, [column])
   value = format.parse(word) else panic("the test gives a value of its type")
   run = Run { name, rows: [Row { layer: 1, cells: Map.of_pairs([(column.id, value)]) }] }
-  write(judge(run, known.for_run(name), [column], [], none))
+  write(judge(run, known.for_run(name), [column], [], [], none))
 }
 
 fn finding(format: Format, word: Str, pair: Str) -> Text {
