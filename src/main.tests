@@ -991,3 +991,30 @@ test "a doubt comes after its own line's left-out data, and before a later line'
   ]
   with_tool(() => expect_verdicts(log, 2, printed))
 }
+
+// An S6F13 for a third layer. It gives each value with its variable's id.
+fn annotated(id: Int, run: Str) -> Text {
+  event(id, [
+    (10, "<L <U4 1001> <A '{run}'>> <L <U4 1002> <U2 3>>"),
+    (11, "<L <U4 2001> <F4 250>> <L <U4 2002> <F4 0.002>> <L <U4 2003> <F4 99>>"),
+  ]).replace("S6F11", "S6F13")
+}
+
+test "an annotated event is left out with a warning, unless it's outside the request"
+    with scenarios {
+  log = log_of([
+    measured("AR-1", 1, "250 0.002 14"),
+    annotated(600, "AR-1"),
+    measured("AR-1", 2, "250 0.002 20").replace("S6F11 W", "S6F16"),
+    measured("AR-1", 2, "250 0.002 33"),
+    good_run("AR-2"),
+    annotated(500, "AR-2"),
+  ])
+  with_tool(() => {
+    expect run_command("check request.json recipes.json -", input: log) == CommandResult {
+      exit_code: 1,
+      stdout: "AR-1: PASS (AR2)\nAR-2: HOLD (AR2)\n  line 13: data left out\n",
+      stderr: "warning: line 13: the event was left out: an S6F13's reports aren't read\n",
+    }
+  })
+}
