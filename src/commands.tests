@@ -66,6 +66,7 @@ type Happening =
   | resubscription
   | event(Occasion)
   | faulty_event(Occasion, ReportNumber, Fault)
+  | annotated_event(EventNumber)
 
 data Field { tag: Text, word: Text, is_in_range: Bool = true }
 data ModelRow { run: Text, layer: Text, cells: List<Text> }  // A missing value is "".
@@ -253,6 +254,14 @@ fn Model.send_event(edit self, occasion: Occasion, faulty: ReportNumber?, fault:
   }
 }
 
+fn Model.send_annotated(edit self, event: EventNumber) {
+  identity: Text = "<L <U4 1001> <A 'south'>> <L <U4 1002> <U2 9>>"
+  @lines.push(helpers.event(event, [(10, identity)]).trim().replace("S6F11", "S6F13"))
+  if event == 502 { return }
+  @warn("the event was left out")
+  @events.push(ModelEvent { line: @lines.size, run: none, has_layer: false, is_partial: true })
+}
+
 fn Model.raise_doubts(edit self, report: ReportNumber) {
   used = @latest_layout(report)
   for (raised_by, order) in @waiting {
@@ -299,6 +308,7 @@ fn modeled(happenings: [Happening]) -> Model {
       :resubscription => for order in subscription { model.ask(order, :accepts) }
       :event(occasion) => model.send_event(occasion, none, none)
       :faulty_event(occasion, report, fault) => model.send_event(occasion, report, fault)
+      :annotated_event(event) => model.send_annotated(event)
     }
   }
 

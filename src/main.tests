@@ -1018,3 +1018,20 @@ test "an annotated event is left out with a warning, unless it's outside the req
     }
   })
 }
+
+test "just an S6F11 or an S6F13 can keep a run from passing, unless it's outside the request"
+    with scenarios {
+  (stream, function) = (each(5, 6), each(0..=22))
+  id = each("<U4 500>", "<I2 500>", "<U4 600>", "<A '600'>", "<U4 600> <L>", "")
+  third = measured("AR-1", 3, "250 0.002 99").replace("<U4 500>", id)
+  log = [good_run("AR-1"), third.replace("S6F11", "S{stream}F{function}")]
+  with_tool(() => {
+    if stream != 6 or function is not 11 | 13 or id == "<U4 600>" {
+      expect_verdicts(log, 0, ["AR-1: PASS (AR2)"])
+    } else if function == 11 and id.contains("500") {
+      expect_verdicts(log, 4, ["AR-1: FAIL (AR2)", "  layer 3: not in the recipe"])
+    } else {
+      expect_verdicts(log, 1, ["AR-1: HOLD (AR2)", "  line 9: data left out"])
+    }
+  })
+}
