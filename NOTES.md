@@ -56,6 +56,7 @@ Replies:
 
 Decoding:
 - Only the request's events are decoded, whether or not they were seen to be enabled.
+- An S6F11's or S6F13's event id is readable only if it's the second of exactly three items.
 - Types have to match exactly, so an F8 or a U2 isn't taken for an F4. NaN, an infinity, a number
   outside its type's range and text that isn't ASCII are wrong values too.
 - One wrong value leaves out its whole report. The event's other reports are kept, if they give the

@@ -177,7 +177,8 @@ AR-0412: HOLD (AR2)
 `#3` is the transaction number (the system bytes), which pairs a reply with its request. It can be
 left off both while only one request of that kind is waiting. An abort (`S2F0`) can answer any
 kind, so see "Other requests" too. Counts in brackets are optional. The definitions come from S2F33
-to S2F38, and the measurements from S6F11. Other messages outside stream 2 are skipped.
+to S2F38, and the measurements from S6F11. Other messages outside stream 2 are skipped, apart from
+S6F13 (see "Limits").
 
 Comments are `//` or `/* */`. **Comments don't nest.** A `/*` inside a `/* */` comment is an error,
 even if it shares its star with the `*/`, and reading stops at the line where the unclosed comment
@@ -213,6 +214,10 @@ waits until its reply (the next function) or an S2F0 comes that has its number, 
   events before and after it that went into a table. If it was really about another run, as it may be
   when runs are interleaved, that run can still pass. With `--run`, if the event is neither beside nor
   between that run's events, there's only a note, and the exit code can be 0.
+- An annotated event (S6F13) is never decoded. Unless its event id is readable and outside the
+  request, it's left out whole, with no known run, and gets the usual warning and findings.
+- Events outside the request, and other messages such as S6F16, are skipped in silence, even if they
+  carry a run's values. That run can still pass.
 - Ids have to be numbers, and can't be negative.
 - An unlink of a requested event is always taken to be temporary (see "After an unlink").
 - Linking an event is taken to disable it, as the standard says. If your chamber leaves it enabled,
@@ -324,7 +329,7 @@ reports, their links to events, and which events are enabled.
 - That a reply or an abort which fits only other requests closes the oldest, and gets no remark.
 - The code that joins the proved parts:
   - passing on each message in order, with the setup that's in force, and stopping at an error
-  - picking out the S6F11s, so that no event is missed
+  - picking out the S6F11s and S6F13s, so that no event is missed
   - passing on every row to the tables and the verdicts, along with the left-out data that counts
     against each run
   - writing out every step, note, row and verdict.

@@ -72,7 +72,7 @@ fn event_values(
   edit used: List<ReportId>,
   edit warnings: List<Text>,
 ) -> Map<VariableId, Value> {
-  claim succeeds == (event.contents is :list(_))
+  claim succeeds == (event.contents is some(:list(_)))
   claim every report: ReportId {
     used.has(report) == ((old used).has(report) or carries(wanted, current, event, report))
   }

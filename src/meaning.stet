@@ -33,7 +33,7 @@ spec fn is_usable_as(
 
 // Whether the event has a usable report with this id.
 pub spec fn carries(wanted: Request, current: Setup, event: Event, id: ReportId) -> Bool {
-  event.contents is :list(reports)
+  event.contents is some(:list(reports))
     and any report in reports { is_usable_as(wanted, current, event.id, report, id) }
 }
 
@@ -64,7 +64,7 @@ spec fn event_gives(
 ) -> Bool {
   opaque
 
-  event.contents is :list(reports)
+  event.contents is some(:list(reports))
     and any report in reports { gives(wanted, current, event.id, report, variable, value) }
 }
 
@@ -111,7 +111,7 @@ pub spec fn measures(
 
 // Whether one of its reports can't be used, or two of its values for one variable disagree.
 pub spec fn leaves_out(wanted: Request, current: Setup, event: Event) -> Bool {
-  (event.contents is :list(reports)
+  (event.contents is some(:list(reports))
       and any report in reports { not is_usable(wanted, current, event.id, report) })
     or contradicts_itself(wanted, current, event)
 }
@@ -130,7 +130,7 @@ pub spec fn fits_column(wanted: Request, variable: VariableId, value: Value) -> 
 }
 
 pub proof fn measurements_fit(wanted: Request, current: Setup, event: Event) {
-  require event.contents.is_in_range()
+  require event.contents?.is_in_range() else true
   claim every variable: VariableId {
     every value: Value {
       if measures(wanted, current, event, variable, value) { fits_column(wanted, variable, value) }

@@ -195,17 +195,21 @@ pub table refusal_reason(kind: Kind, code: i128) -> Str {
 }
 
 // An event report is unwrapped a level at a time, so that damage to one report spares the others.
-pub data Event { id: EventId, contents: Item }
+// An annotated one (S6F13) has no `contents`, since only its id is read.
+pub data Event { id: EventId, contents: Item? }
 pub data Report { id: ReportId, values: List<Item> }
 
 // The failure for a part of an event report that can't be used.
 pub data Rejected { reason: Text }
 
-pub fn is_event(message: Message) -> Bool { message.stream == 6 and message.function == 11 }
+pub fn is_event(message: Message) -> Bool { message.stream == 6 and message.function is 11 | 13 }
 
 pub spec fn event_in(message: Message) -> Event? {
   some(:list([_, event, contents])) = message.body else return none
-  Event { id: EventId(try id_in(event)), contents }
+  Event {
+    id: EventId(try id_in(event)),
+    contents: if message.function == 13 { none } else { contents },
+  }
 }
 
 pub fn read_event(message: Message) -> Event {
@@ -213,14 +217,15 @@ pub fn read_event(message: Message) -> Event {
 
   body = message.body else fail Rejected { reason: "it has no body" }
   if body is :list([_, event, contents]) and read_id(event) is some(id) {
-    return Event { id: EventId(id), contents }
+    return Event { id: EventId(id), contents: if message.function == 13 { none } else { contents } }
   }
 
   fail unexpected(body, "a data id, an event id and reports")
 }
 
 pub fn Event.reports(self) -> List<Item> {
-  :list(reports) = @contents else fail unexpected(@contents, "a list of reports")
+  contents = @contents else fail Rejected { reason: "an S6F13's reports aren't read" }
+  :list(reports) = contents else fail unexpected(contents, "a list of reports")
   reports
 }
 
