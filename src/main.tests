@@ -1035,3 +1035,8 @@ test "just an S6F11 or an S6F13 can keep a run from passing, unless it's outside
     }
   })
 }
+
+test "an S2F37 may write true as 0xFF" with scenarios {
+  log = [accepted([enable(true, "500").replace("true", "0xFF")]), good_run("AR-1")]
+  with_tool(() => expect_verdicts(log, 0, ["AR-1: PASS (AR2)"]))
+}
