@@ -101,6 +101,11 @@ pub fn Format.parse(self, word: Str) -> Value? {
 
   claim if result is some(:float(digits)) { digits == word }
 
+  // A BOOLEAN that's written as an integer has to be a byte, and is true unless it's 0.
+  claim if self == :boolean and parse_integer(word.lower_ascii()) is some(number) {
+    if 0 <= number <= 255 { result == :boolean(number != 0) } else { result is none }
+  }
+
   match self {
     :ascii => {
       code = try u8.of(try parse_integer(word))

@@ -39,6 +39,25 @@ test "a float has to be a number that its type can hold" {
   expect Format.float8.parse(each("1e39", "1e-60")) is not none
 }
 
+test "a BOOLEAN is any byte, however it's spelled, and no other number" {
+  for number in 0..=257 {
+    hex = number.hex(1)
+    expected: Value? = if number > 255 { none } else { :boolean(number > 0) }
+    for word in [
+      "{number}",
+      "+{number}",
+      "00{number}",
+      "0x{hex}",
+      "0x0{hex}",
+      "0x{hex}".upper_ascii(),
+    ] {
+      expect Format.boolean.parse(word) == expected
+    }
+  }
+
+  expect Format.boolean.parse(each("-1", "-255", "1.0", "1e0", "0x", "9".repeat(50))) is none
+}
+
 expect Format.boolean.parse("TRUE") == :boolean(true)
 expect Format.boolean.parse("F") == :boolean(false)
 expect Format.boolean.parse("maybe") is none
