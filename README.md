@@ -180,6 +180,9 @@ kind, so see "Other requests" too. Counts in brackets are optional. The definiti
 to S2F38, and the measurements from S6F11. Other messages outside stream 2 are skipped, apart from
 S6F13 (see "Limits").
 
+A BOOLEAN may be written as a decimal or hexadecimal integer: 0 is false, and 1 to 255 are true. Any
+other number is a wrong value. Columns show `true` or `false`.
+
 Comments are `//` or `/* */`. **Comments don't nest.** A `/*` inside a `/* */` comment is an error,
 even if it shares its star with the `*/`, and reading stops at the line where the unclosed comment
 starts. Outside such a comment, a `/*` in quotes or after `//` means nothing.
@@ -283,6 +286,7 @@ reports, their links to events, and which events are enabled.
 **Decoding** ([meaning.stet](src/meaning.stet), [commands.stet](src/commands.stet))
 - Whatever the conversation's text, each measurement in a table has its column's type and is in that
   type's range. Text is ASCII, and a float is finite.
+- A BOOLEAN that's written as an integer is false for 0, true for 1 to 255, and otherwise refused.
 - A report is used exactly when its definition and link are in force, its count is right, and each
   requested variable has one value of its type. Each value gets the name for its position.
 - A requested event adds just the measurements that its usable reports agree on, under the run and

@@ -134,10 +134,13 @@ pub fn parse_integer(word: Str) -> i128? {
   number
 }
 
-table parse_boolean(word: Str) -> Bool? {
-  "true" or "t" or "1" or "0x01"  => true
-  "false" or "f" or "0" or "0x00" => false
-  else                            => none
+fn parse_boolean(word: Str) -> Bool? {
+  if parse_integer(word) is some(number) { return (try u8.of(number)) != 0 }
+  match word {
+    "true" | "t" => true
+    "false" | "f" => false
+    else => none
+  }
 }
 
 // Returns none for a number so small that its type could only hold it as zero.

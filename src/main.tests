@@ -1040,3 +1040,17 @@ test "an S2F37 may write true as 0xFF" with scenarios {
   log = [accepted([enable(true, "500").replace("true", "0xFF")]), good_run("AR-1")]
   with_tool(() => expect_verdicts(log, 0, ["AR-1: PASS (AR2)"]))
 }
+
+test "a BOOLEAN's column shows true or false, however it was written" with scenarios {
+  log = log_of([(1, "0x00"), (2, "200"), (3, "256")].map(((layer, word)) => {
+    layer_event("R", layer, "<BOOLEAN {word}> <F4 2> <F4 3>")
+  }))
+
+  with_tool(() => {
+    write_file(
+      "request.json",
+      example_request.replace(`"F4", "unit": "C"`, `"BOOLEAN", "unit": "C"`),
+    )
+    expect decode_csv(log).stdout == csv_heading + "R,1,false,2,3\nR,2,true,2,3\nR,3,,,\n"
+  })
+}
