@@ -225,9 +225,11 @@ fn label(wanted: Request, current: Setup, event: EventId, report: Report) -> Lis
     fail Rejected { reason: "expected {count} in report {report.id}, but got {report.values.size}" }
   }
 
+  unasked = wanted.unasked(event, report.id, definition)
   var readings = List<Reading>()
   for position, item in report.values {
-    variable = wanted.asked_variable(event, definition[position]) else continue
+    variable = wanted.variables.get(definition[position]) else continue
+    if unasked.has(variable.id) { continue }
     value = single_value(item, variable.format) else fail protocol.unexpected(
       item,
       "one {variable.format.tag} for {variable.name} in report {report.id}",

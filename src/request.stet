@@ -45,12 +45,20 @@ pub spec fn Request.asks(self, event: EventId, variable: VariableId) -> Bool {
   }
 }
 
-// Returns none unless the variable is asked of that event.
-pub fn Request.asked_variable(self, event: EventId, id: VariableId) -> read Variable? {
-  claim result == if @asks(event, id) { @variables.get(id) } else { none }
+// Returns those of a report's variables that aren't asked of the event.
+pub fn Request.unasked(
+  self,
+  event: EventId,
+  report: ReportId,
+  variables: [VariableId],
+) -> List<VariableId> {
+  claim every id in variables { result.has(id) != @asks(event, id) }
 
-  linked = try @links.get(event)
-  if linked.any(report => @reports[report].has(id)) { @variables.get(id) } else { none }
+  linked = @links.get(event) else return variables
+
+  // Most reports are just as requested, which saves a search for each of their variables.
+  if linked.has(report) and @reports[report] == variables { return [] }
+  variables.filter(id => not linked.any(other => @reports[other].has(id)))
 }
 
 // These are the file's own layout, before its names are resolved.
