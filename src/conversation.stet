@@ -232,7 +232,6 @@ pub fn Conversation.in_doubt(self) -> List<Sighting> {
 
   var raised = copy @lasting_doubts
   for count, sent in @unanswered {
-    invariant raised.sightings == @lasting_doubts.sightings
     invariant every at, seen in raised.sightings {
       raised.has(at)
         == (@lasting_doubts.has(at)

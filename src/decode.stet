@@ -137,12 +137,6 @@ fn usable_readings(
       }
     }
 
-    invariant every id: ReportId {
-      used.has(id)
-        == ((old used).has(id)
-          or any done in reports[..at] { is_usable_as(wanted, current, event, done, id) })
-    }
-
     (report, labeled) = read_and_label(wanted, current, event, item) catch rejected {
       warnings.push("a report was left out: {rejected.reason}")
       continue

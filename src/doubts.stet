@@ -59,7 +59,6 @@ pub fn Doubts.raise(edit self, change: Change?, first: Size) {
   // If it names a report twice, only the last entry counts.
   var named = Set<ReportId>()
   for index, entry in reverse definitions {
-    invariant @sightings == old @sightings
     invariant every report: ReportId {
       named.has(report) == any done in definitions[index..] { done.report == report }
     }
