@@ -1,5 +1,5 @@
 // What each command makes of its inputs. Reading and printing are left to main.
-import ./conversation { Conversation, Unclear }
+import ./conversation { Conversation, Sent, Unclear }
 import ./decode
 import ./doubts { Sighting }
 import ./layers { Entry, Layers, Run }
@@ -50,6 +50,14 @@ fn Outcome.warn(edit self, line: Int, warnings: Warnings) {
   claim @keeps_warnings(old self) and @errors() == (old self).errors()
 
   for text in warnings.texts { @remark(:warning, "line {line}: {text}", warnings.subject) }
+}
+
+fn Outcome.warn_of_missing_replies(edit self, unanswered: [Sent]) {
+  claim @keeps_warnings(old self) and @errors() == (old self).errors()
+
+  for sent in unanswered {
+    @remark(:warning, "{sent} has no reply, so it isn't counted as accepted")
+  }
 }
 
 fn Outcome.warn_of_doubts(edit self, doubted: [Sighting]) {
@@ -367,8 +375,7 @@ spec fn is_placed(wanted: Request, current: Setup, message: Message, run: Text) 
 // The warnings about one event.
 data Warnings { texts: List<Text> = [], subject: Subject = :conversation }
 
-// Records a requested event's measurements, omissions and reports, and returns the warnings about
-// it.
+// Records a requested event's measurements, omissions and reports, and returns its warnings.
 fn gather(
   edit gathered: Layers,
   edit omitted: Omissions,
@@ -446,8 +453,7 @@ fn gather(
     == ((any run: Text { belongs_to(wanted, current, message, run) })
       or (protocol.event_in(message) is some(event) and not wanted.links.has(event.id)))
 
-  // If it goes into a table, just its usable reports that a waiting S2F33 would rearrange are in
-  // doubt.
+  // Doubt falls on just a placed event's usable reports that a waiting S2F33 would rearrange.
   claim every seen: Sighting {
     is_new = seen.line == line
       and is_placed(wanted, current, message, seen.run)
@@ -524,11 +530,6 @@ fn replay(
     return Replayed { history, stop_line: line }
   }
 
-  for sent in history.unanswered {
-    invariant outcome.errors() == (old outcome).errors()
-
-    outcome.remark(:warning, "{sent} has no reply, so it isn't counted as accepted")
-  }
-
+  outcome.warn_of_missing_replies(history.unanswered)
   Replayed { history, stop_line: none }
 }

@@ -6,6 +6,7 @@ import ./setup { Change, Definition, ReportId, Setup }
 import ./sml { Message }
 
 // `change` is none if the request couldn't be read, which only matters if it's accepted.
+// `sightings_before` counts the reports that came too early for it to put them in doubt.
 pub data Sent { line: Int, kind: Kind, transaction: u32?, change: Change?, sightings_before: Size }
 
 pub Sent is Shown {

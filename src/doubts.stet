@@ -1,5 +1,4 @@
-// Works out which reports may have been sent by a newer definition than the one that they're read
-// by.
+// Works out which reports may have been sent by a definition that wasn't yet accepted.
 import ./setup { Change, Definition, ReportId, VariableId }
 
 // A usable report of an event that went into a run's table.
@@ -10,8 +9,7 @@ type Positions = List<Size>
 
 pub type Doubts {
   pub readonly sightings: List<Sighting> = [],
-  // Those that aren't in doubt. They're kept by definition, so that no request has to visit them
-  // all.
+  // Those that aren't in doubt. They're grouped by definition, so a request needn't visit them all.
   trusted: Map<ReportId, Map<List<VariableId>, Positions>> = Map(),
 }
   claim every _, by_variables in @trusted {
@@ -22,6 +20,7 @@ pub type Doubts {
 
 pub fn Doubts.new() -> Doubts { Doubts {} }
 
+// Whether the sighting at this position is in doubt.
 pub spec fn Doubts.has(self, at: Size) -> Bool {
   @sightings.get(at) is some(seen)
     and not (@trusted.get(seen.read_by.report) is some(by_variables)
@@ -29,8 +28,7 @@ pub spec fn Doubts.has(self, at: Size) -> Bool {
       and positions.has(at))
 }
 
-// Whether the change would leave the report with as many variables, but other ones or another
-// order.
+// Whether the change would give the report as many variables, but other ones or another order.
 pub spec fn rearranges(change: Change?, read_by: Definition) -> Bool {
   change is some(:define(definitions))
     and definitions.last_where(entry => entry.report == read_by.report) is some(new)
