@@ -10,7 +10,8 @@ None.
 4. Once the chamber accepts a whole plan, it sends all that I asked for, and every link and enabled
    event that it had before is still there.
 5. A value with the wrong count or type never gets into a column.
-6. No measurement is overwritten by a later one, or left out without my being told.
+6. No measurement is overwritten by a later one, or left out without my being told. A measurement is
+   a value that I asked of its event, in an S6F11 or an S6F13.
 7. However often a plan is refused and made again for the same request, each requested event ends up
    with the reports that one uninterrupted plan would have given it.
 8. A plan never links a report that the chamber won't have by then.
@@ -64,7 +65,8 @@ Decoding:
 - A variable that one event gives two different values is left out.
 - Any usable report can be in doubt, even one with nothing that I asked for. If an S2F33 names a
   report twice, its last entry counts. One that can't be read puts nothing in doubt.
-- An event gets one warning for each report in doubt. These come after the other remarks with a line.
+- An event gets one warning for each report in doubt. These are printed after those about
+  left-out data and missing replies, and after any error.
 - Events about the same run and layer fill in one row. If they disagree, the later one starts
   another row, with a warning.
 - Floats are printed and compared as they were logged, so 1.0 and 1.00 disagree.
@@ -80,8 +82,9 @@ Checking:
 - F8 can't hold a bound that's too large for it, or so small that it could only be zero. A bound may
   have more digits than F8 keeps, and needn't fit its column's type.
 - A name that one JSON object has twice is refused. Two recipes may have the same name.
-- An event's run is known only if its usable reports agree on one. A name in an unusable report
-  isn't a known run, and an event with no readable id has none.
+- A name in an unusable report isn't a known run, and an event with no readable id has none.
+- A run whose events have all lost their layers has no table and no verdict. `--run` prints its
+  warnings, and then that no run has its name.
 - A control character in a name is printed as U+FFFD, so that no name can forge a verdict's line.
 
 One run alone:

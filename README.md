@@ -213,10 +213,11 @@ waits until its reply (the next function) or an S2F0 comes that has its number, 
   close one that lacks its own, if no `/*` comes between.
 - Every requested event has to carry the run and the layer. They're never carried over from an
   earlier event, since one may have been lost.
-- An event with no known run is left out whole. `check` counts it against the runs of the nearest
-  events before and after it that went into a table. If it was really about another run, as it may be
-  when runs are interleaved, that run can still pass. With `--run`, if the event is neither beside nor
-  between that run's events, there's only a note, and the exit code can be 0.
+- An event has no known run unless its usable reports agree on one. It's then left out whole, and
+  `check` counts it against the runs of the nearest events before and after it that went into a
+  table. If it was really about another run, as it may be when runs are interleaved, that run can
+  still pass. With `--run`, if the event is neither beside nor between that run's events, there's
+  only a note, and the exit code can be 0.
 - An annotated event (S6F13) is never decoded. Unless its event id is readable and outside the
   request, it's left out whole, with no known run, and gets the usual warning and findings.
 - Events outside the request, and other messages such as S6F16, are skipped in silence, even if they
@@ -230,8 +231,8 @@ waits until its reply (the next function) or an S2F0 comes that has its number, 
   usable event gets no table and no verdict. Empty text is a measurement like any other.
 - The CSV is for programs. For a spreadsheet, import it as UTF-8, with the run as text, or it may
   garble a unit such as °C, and read the run 0012 as 12.
-- Time grows with the square of the number of unanswered S2F33s, S2F35s and S2F37s, so tens of
-  thousands take seconds.
+- Time grows with the square of the number of unanswered S2F33s, S2F35s and S2F37s, and at worst of
+  one report's different definitions, so tens of thousands take seconds.
 
 ## What's checked
 
@@ -283,12 +284,14 @@ reports, their links to events, and which events are enabled.
 - An event outside the request gets a note if it's unlinked, if it's disabled and linked to a
   requested report, or if a plan that was cut short disabled it and it hasn't been enabled since.
 
-**Decoding** ([meaning.stet](src/meaning.stet), [commands.stet](src/commands.stet))
+**Decoding** ([meaning.stet](src/meaning.stet), [doubts.stet](src/doubts.stet),
+[commands.stet](src/commands.stet))
 - Whatever the conversation's text, each measurement in a table has its column's type and is in that
   type's range. Text is ASCII, and a float is finite.
 - A BOOLEAN that's written as an integer is false for 0, true for 1 to 255, and otherwise refused.
 - A report is used exactly when its definition and link are in force, its count is right, and each
-  requested variable has one value of its type. Each value gets the name for its position.
+  variable asked of its event has one value of its type. Each value gets the name for its position.
+- No column is filled by an event that the request doesn't ask it of.
 - A requested event adds just the measurements that its usable reports agree on, under the run and
   the layer that they agree on. No earlier value is overwritten or lost, and each value goes under
   its own variable's heading.
@@ -326,7 +329,7 @@ reports, their links to events, and which events are enabled.
 - Which findings a held or failed run gets, their order and wording, and the verdict's own line.
 - That `check` has `decode`'s values and remarks. Both get them from the same functions.
 - Reading `--run` from the command line, exactly which remarks it prints, including whether an event
-  that's left out whole gets a warning or a note, and the warning that no run has the name.
+  with no known run gets a warning or a note, and the warning that no run has the name.
 - Reading the request's JSON, and reading and writing SML, apart from the values' ranges. That
   includes which number some digits stand for, refusing a float that's too small for its type, and
   that a comment never runs on into a later one.
@@ -349,9 +352,10 @@ reports, their links to events, and which events are enabled.
 Most of those are tested against models, on generated input. A strict chamber takes the plans for
 drawn requests and drawn setups, cut short at every step, and with the request changed in between.
 A plain decoder gives the same tables and warnings for drawn conversations, which have unlinks,
-deletions, refusals, late replies, three events, two runs, repeated layers and damaged reports. A
-plain checker gives the same verdicts and findings for those, with drawn recipes. Both are also
-compared with `--run`, for each run and for a name that none has. A plain list pairs and numbers
+deletions, refusals, late replies, three events, two runs, repeated layers, damaged reports and
+S6F13s. A plain checker gives the same verdicts and findings for those, with drawn recipes. Both are
+also compared with `--run`, for each run and for a name that none has. A plain list pairs and numbers
 drawn requests of several kinds in the same way. One script decodes 200,000 layers (27 MB), which
 takes under a second and about 180 MB, and checks them against 2,000 recipes in about a second.
-Another reads 200,000 S2F41s, answered or not, which takes under a second.
+Another reads 200,000 S2F41s, answered or not, which takes under a second. A third checks 200,000
+layers while 20,000 S2F33s wait, in about two seconds.
