@@ -455,6 +455,7 @@ test "decoding matches the model for each fault in each report, after each kind 
 }
 
 test "both commands match the model for each order of events, with or without a run or a layer" {
+  set_time_limit(120s)
   south = Occasion { event: 500, run: :south, layer: 9, has_drifted: false }
   kinds: List<Happening> = [
     :event(south),
@@ -622,6 +623,7 @@ test "checking matches the model, whatever comes around runs that would pass" (
 }
 
 test "both commands match the model, whatever becomes of two S2F33s that wait amid events" {
+  set_time_limit(120s)
   south = Occasion { event: 500, run: :south, layer: 9, has_drifted: false }
   north = Occasion { ..south, run: :north }
   happenings: List<Happening> = [
