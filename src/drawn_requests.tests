@@ -18,6 +18,11 @@ pub type Events = List<EventNumber> where 1 <= it.size <= 3
 // One entry of a request's `reports`.
 pub data Wish { report: ReportNumber, quantities: Quantities, events: Events }
 
+pub fn Wish.json(self) -> Text {
+  names = @quantities.map(quantity => "\"{quantity}\"").join(", ")
+  "\{\"id\": {@report}, \"variables\": [{names}], \"events\": {@events}}"
+}
+
 pub type Wishes = List<Wish> where 1 <= it.size <= 4
 
 // Mends what a request would be refused for: repeats, no measurement, and no run or layer.
@@ -43,10 +48,6 @@ pub fn request_for(drawn: Wishes) -> Request {
   variables = Quantity.all
     .filter(quantity => wishes.any(wish => wish.quantities.has(quantity)))
     .map(used => "\{\"name\": \"{used}\", \"id\": {used.id}, \"type\": \"{used.tag}\"}")
-  reports = wishes.map(wish => {
-    names = wish.quantities.map(quantity => "\"{quantity}\"").join(", ")
-    "\{\"id\": {wish.report}, \"variables\": [{names}], \"events\": {wish.events}}"
-  })
-
+  reports = wishes.map(wish => wish.json())
   request.parse("\{\"variables\": [{variables.join(", ")}], \"reports\": [{reports.join(", ")}]}")
 }

@@ -1,5 +1,6 @@
 // These tests run the real main on a simulated machine.
 import server/scenarios { CommandResult, run_command, start_command, write_file }
+import ./drawn_requests { Wish }
 import ./helpers { define, enable, event, example_recipes, example_request, link }
 import ./sml
 
@@ -18,6 +19,13 @@ fn with_tool(scene: fn()) {
     ],
     scene,
   )
+}
+
+// Replaces the example request with one for the same variables, in these reports.
+fn write_request(wishes: [Wish], id_types: Str = "\{}") {
+  (variables, _) = example_request.cut_text(`"reports"`)
+  reports = wishes.map(wish => wish.json()).join(", ")
+  write_file("request.json", "{variables}\"reports\": [{reports}], \"id_types\": {id_types}}")
 }
 
 test "plan replaces the one report that differs" with scenarios {
@@ -1052,5 +1060,173 @@ test "a BOOLEAN's column shows true or false, however it was written" with scena
       example_request.replace(`"F4", "unit": "C"`, `"BOOLEAN", "unit": "C"`),
     )
     expect decode_csv(log).stdout == csv_heading + "R,1,false,2,3\nR,2,true,2,3\nR,3,,,\n"
+  })
+}
+
+// Events 500 and 501 each give a part of a layer's row.
+const split_row: List<Wish> = [
+  Wish { report: 10, quantities: [:run, :layer], events: [500, 501] },
+  Wish { report: 11, quantities: [:temperature, :pressure], events: [500] },
+  Wish { report: 12, quantities: [:thickness], events: [501] },
+]
+
+test "a plan for two events writes each id in its own type" with scenarios {
+  stdout = """
+    // Step 1 of 3: Define reports
+    S2F33 W #1
+    <L [2]
+      <U1 0>
+      <L [3]
+        <L [2]
+          <U1 10>
+          <L [2] <I4 1001> <I4 1002>>>
+        <L [2]
+          <U1 11>
+          <L [2] <I4 2001> <I4 2002>>>
+        <L [2]
+          <U1 12>
+          <L [1] <I4 2003>>>>>
+    .
+
+    // Step 2 of 3: Link events
+    S2F35 W #2
+    <L [2]
+      <U1 0>
+      <L [2]
+        <L [2]
+          <U2 500>
+          <L [2] <U1 10> <U1 11>>>
+        <L [2]
+          <U2 501>
+          <L [2] <U1 10> <U1 12>>>>>
+    .
+
+    // Step 3 of 3: Enable events
+    S2F37 W #3
+    <L [2]
+      <BOOLEAN true>
+      <L [2] <U2 500> <U2 501>>>
+    .
+
+    """
+  with_tool(() => {
+    write_request(split_row, `{"data": "U1", "event": "U2", "report": "U1", "variable": "I4"}`)
+    expect run_command("plan request.json") == CommandResult { stdout }
+  })
+}
+
+test "an id that's too large for the type that was asked for is refused" with scenarios {
+  stderr = "error: the id 500 doesn't fit in U1, so change id_types\n"
+  with_tool(() => {
+    write_request(split_row, `{"event": "U1"}`)
+    expect run_command("plan request.json") == CommandResult { exit_code: 2, stderr }
+  })
+}
+
+test "another event that sends a replaced report is stopped and restored with it" with scenarios {
+  log = accepted([
+    define("10: 1001 1002, 11: 2002 2001 2003, 77: 3001"),
+    link("500: 10 11, 600: 77 11, 601: 77"),
+    enable(true, "500 600 601"),
+  ])
+  steps = [
+    enable(false, "500 600"),
+    link("500:, 600:"),
+    define("11:"),
+    define(new_report),
+    link("500: 10 11, 600: 77 11"),
+    enable(true, "500 600"),
+  ]
+  with_tool(() => expect_plan(log, steps, ["event 600 also sends report 11, which will change"]))
+}
+
+test "two events fill in one row, in any order, and layers are sorted as numbers" with scenarios {
+  log = accepted([define("10: 1001 1002, 11: 2001 2002, 12: 2003"), link("500: 10 11, 501: 10 12")])
+    + event(500, [(10, "<A 'B'> <U2 10>"), (11, "<F4 250.5> <F4 0.0021>")])
+    + event(501, [(10, "<A 'A'> <U2 1>"), (12, "<F4 14.0>")])
+    + event(501, [(10, "<A 'B'> <U2 10>"), (12, "<F4 33.1>")])
+    + event(501, [(10, "<A 'B'> <U2 9>"), (12, "<F4 90>")])
+    + event(500, [(10, "<A 'B'> <U2 9>"), (11, "<F4 249> <F4 2e-3>")])
+  stdout = """
+    Run B
+    layer  temperature (C)  pressure (Pa)  thickness (nm)
+        9              249           2e-3              90
+       10            250.5         0.0021            33.1
+
+    Run A
+    layer  temperature (C)  pressure (Pa)  thickness (nm)
+        1                -              -            14.0
+
+    """
+  stderr = "warning: run A, layer 1 has no temperature or pressure\n"
+  with_tool(() => {
+    write_request(split_row)
+    expect run_command("decode request.json -", input: log)
+      == CommandResult { exit_code: 1, stdout, stderr }
+  })
+}
+
+test "a CSV row has every cell quoted or none, whatever the other rows have" with scenarios {
+  log = subscription()
+    + measured("R", 1, "-5.E+01 0.002 14")
+    + measured("R", 2, "20 0.002 33")
+    + measured("=A1", 1, "250 0.002 14")
+  rows = """
+    "R","1","-5E+01","0.002","14"
+    R,2,20,0.002,33
+    "'=A1","1","250","0.002","14"
+
+    """
+  with_tool(() => {
+    expect decode_csv(log) == CommandResult { stdout: csv_heading + rows }
+  })
+}
+
+test "each event with no known run gets its own warning, but a note names only the last"
+    with scenarios {
+  log = log_of([
+    measured("AR-1", 1, "250 0.002 14"),
+    good_run("AR-2"),
+    event(500, [(11, "<F4 250> <F4 0.002> <F4 50>")]).repeat(2),
+    good_run("AR-3"),
+    measured("AR-1", 2, "250 0.002 33"),
+    good_run("AR-4"),
+  ])
+  warnings =
+    [10, 11].map(line => "warning: line {line}: the event was left out: its run isn't known\n")
+  with_tool(() => {
+    expect check_run("AR-1", log)
+      == CommandResult { exit_code: 1, stdout: "AR-1: PASS (AR2)\n", stderr: warnings.join("") }
+    expect check_run("AR-4", log) == CommandResult {
+      stdout: "AR-4: PASS (AR2)\n",
+      stderr: "note: events with no known run were left out elsewhere, the last on line 11\n",
+    }
+  })
+}
+
+test "an abort removes only its own doubt, and the other is told after an error" with scenarios {
+  log = log_of([
+    define(reversed_report, "#4"),
+    measured("AR-1", 1, "250 0.002 14"),
+    define(reversed_report, "#5"),
+    event(500, [(10, "<A 'AR-1'> <U2 2>"), (11, "<F4 250> <F4 0.002> <F4 33>"), (99, "<F4 1>")]),
+    "S2F0 #4 .\n",
+    "S2F34 #9 <B 0> .\n",
+  ])
+  with_tool(() => {
+    checked = run_command("check request.json recipes.json -", input: log)
+    expect checked.exit_code == 2
+    expect checked.stdout.lines() == [
+      "AR-1: HOLD (AR2)",
+      "  line 10: data left out",
+      "  line 10: definition in doubt",
+      "  line 12: reading stopped",
+    ]
+    expect checked.stderr.lines() == [
+      "warning: line 10: a report was left out: report 99 has no accepted definition",
+      "note: the S2F33 on line 7 was refused: the transaction was aborted",
+      "error: stopped at line 12: this reply's request isn't in the conversation",
+      "warning: line 10: report 11 may have been redefined",
+    ]
   })
 }
