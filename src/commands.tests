@@ -2,6 +2,8 @@
 // shares no code with the program, and looks back through plain lists for all that it needs.
 import ./drawn_requests { EventNumber, Quantity, ReportNumber, Wish, Wishes, mended, request_for }
 import ./helpers { define, enable, link }
+import ./outcome { Remark }
+import ./sml { Message }
 
 // Events 500 and 501 each give a part of a layer's row, and event 502 isn't requested.
 fn two_event_request() -> Request {

@@ -2,7 +2,8 @@
 import cli
 import io
 import system
-import ./commands { Outcome }
+import ./commands
+import ./outcome { Outcome }
 import ./recipes { Recipes }
 import ./request { Request }
 
