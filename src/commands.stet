@@ -2,7 +2,7 @@
 import ./decode
 import ./gathering { Decoded, read_runs }
 import ./layers { Entry, Run }
-import ./outcome { Outcome, Warnings }
+import ./outcome { Outcome }
 import ./plan
 import ./protocol
 import ./recipes { Recipes }
@@ -17,11 +17,11 @@ import ./verdicts
 pub fn write_plan(wanted: Request, log: Str) -> Outcome {
   // No step has the number of a request that's still waiting at the end of the log.
   claim before protocol.write_change(_, _, number) {
-    every replay.replay(_, _, _) returned heard { not heard.history.awaits(number) }
+    every replay.without_events(_, _) returned heard { not heard.awaits(number) }
   }
 
   var outcome = Outcome {}
-  history = replay.replay(log, edit outcome, (_, _, edit _history) => Warnings {}).history
+  history = replay.without_events(log, edit outcome)
   if outcome.has_error() { return outcome }
 
   planned = plan.make(wanted, history.setup)

@@ -6,7 +6,7 @@ import ./layers { Entry, Layers, Run }
 import ./omissions { Omissions }
 import ./outcome { Outcome, Warnings }
 import ./protocol
-import ./replay
+import ./replay { Replay }
 import ./request { Request, Variable }
 import ./setup { Setup }
 import ./sml { Message }
@@ -31,8 +31,8 @@ pub fn read_runs(wanted: Request, log: Str, edit outcome: Outcome) -> Decoded {
   }
 
   // Each report that's still in doubt at the end is passed on, and its run gets a warning.
-  claim last replay.replay returned heard
-    and every seen: Sighting { result.doubted.has(seen) == heard.history.is_in_doubt(seen) }
+  claim last Replay.next_event(_, heard, _) returned none
+    and every seen: Sighting { result.doubted.has(seen) == heard.is_in_doubt(seen) }
 
   claim every seen in result.doubted { outcome.warns_about(:run(seen.run)) }
 
@@ -46,16 +46,19 @@ pub fn read_runs(wanted: Request, log: Str, edit outcome: Outcome) -> Decoded {
   claim outcome.has_error() == ((old outcome).has_error() or result.stop_line is not none)
 
   var gathered = Layers.new(), omitted = Omissions.new(), timeline = Timeline.new()
-  replayed = replay.replay(log, edit outcome, (line, message, edit history) => {
+  var replay = Replay.new(log), history = Conversation.new()
+  while replay.next_event(edit history, edit outcome) is some((line, message)) {
     invariant every entry: Entry {
       if gathered.holds(entry) { decode.fits_column(wanted, entry.variable, entry.value) }
     }
 
-    gather(edit gathered, edit omitted, edit timeline, edit history, wanted, line, message)
-  })
+    warnings =
+      gather(edit gathered, edit omitted, edit timeline, edit history, wanted, line, message)
+    outcome.warn(line, warnings)
+  }
 
   // These warnings wait until now, since any later refusal could have removed a doubt.
-  doubted = replayed.history.in_doubt()
+  doubted = history.in_doubt()
   warn_of_doubts(doubted, edit outcome)
 
   runs = gathered.runs()
@@ -64,7 +67,7 @@ pub fn read_runs(wanted: Request, log: Str, edit outcome: Outcome) -> Decoded {
     outcome.remark(:note, "the requested events reported no layers")
   }
 
-  Decoded { runs, omitted, doubted, timeline, stop_line: replayed.stop_line }
+  Decoded { runs, omitted, doubted, timeline, stop_line: replay.stop_line }
 }
 
 spec fn reports(wanted: Request, current: Setup, message: Message, entry: Entry) -> Bool {

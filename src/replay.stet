@@ -1,27 +1,29 @@
 // Goes through a log's messages in order, and remarks on its refusals, missing replies and errors.
 import ./conversation { Conversation, Sent, Unclear }
-import ./outcome { Outcome, Warnings }
+import ./outcome { Outcome }
 import ./protocol
 import ./sml { Message, SyntaxError }
 
-pub data Replayed { history: Conversation, stop_line: Int? }
+pub type Replay {
+  reader: sml.Reader,
+  pub readonly stop_line: Int? = none,  // The line of the error that ended it.
+}
 
-// Follows a log to its end, or to the first error, after which nothing in it can be trusted.
-// `on_event` gets each event report with its line and the history so far, and returns its warnings.
-pub fn replay(
-  log: Str,
+pub fn Replay.new(log: Str) -> Replay { Replay { reader: sml.Reader.new(log) } }
+
+// Takes in the messages up to the next event, and returns that with its line. The replay is over
+// once this returns none: at the log's end, or at an error, after which nothing can be trusted.
+pub fn Replay.next_event(
+  edit self,
+  edit history: Conversation,
   edit outcome: Outcome,
-  on_event: fn(Int, Message, edit Conversation) -> Warnings,
-) -> Replayed {
-  var reader = sml.Reader.new(log), history = Conversation.new()
+) -> (Int, Message)? {
   {
-    while reader.next() is some(message) {
+    while @reader.next() is some(message) {
       invariant outcome.errors() == (old outcome).errors()
 
-      if protocol.is_event(message) {
-        warnings = on_event(reader.line, message, edit history)
-        outcome.warn(reader.line, warnings)
-      } else if history.hear(reader.line, message) is some(refusal) {
+      if protocol.is_event(message) { return (@reader.line, message) }
+      if history.hear(@reader.line, message) is some(refusal) {
         outcome.remark(:note, "{refusal.request} was refused: {refusal.reason}")
       }
     }
@@ -32,11 +34,19 @@ pub fn replay(
     }
 
     outcome.remark(:error, "stopped at line {line}: {reason}")
-    return Replayed { history, stop_line: line }
+    @stop_line = line
+    return none
   }
 
   warn_of_missing_replies(history.unanswered, edit outcome)
-  Replayed { history, stop_line: none }
+  none
+}
+
+// Replays a whole log for its requests and replies alone.
+pub fn without_events(log: Str, edit outcome: Outcome) -> Conversation {
+  var replay = Replay.new(log), history = Conversation.new()
+  while replay.next_event(edit history, edit outcome) is not none {}
+  history
 }
 
 fn warn_of_missing_replies(unanswered: [Sent], edit outcome: Outcome) {
