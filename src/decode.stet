@@ -16,11 +16,30 @@ pub data Sample {
 
 data Reading { variable: VariableId, value: Value }
 
+// Something that was left out of the tables, and why.
+pub type Omission =
+  | event(reason: Text)
+  | report(reason: Text)
+  | variable(name: Text, first: Value, second: Value)
+
+pub fn Omission.warning(self) -> Text {
+  match self {
+    :event(reason) => "the event was left out: {reason}"
+    :report(reason) => "a report was left out: {reason}"
+    :variable(name, first, second) => "{name} was left out: it's given as both {first} and {second}"
+  }
+}
+
 // The failure for an event whose run is known, but not its layer.
 pub data LostLayer { run: Text }
 
-// Fails if the event's run or layer isn't known. Adds a warning about each part that it leaves out.
-pub fn sample(wanted: Request, current: Setup, event: Event, edit warnings: List<Text>) -> Sample {
+// Fails if the event's run or layer isn't known. Adds each part that it leaves out to `omissions`.
+pub fn sample(
+  wanted: Request,
+  current: Setup,
+  event: Event,
+  edit omissions: List<Omission>,
+) -> Sample {
   // It has just the measurements that the event's usable reports agree on, and their run and layer.
   claim if succeeds {
     every variable: VariableId {
@@ -50,13 +69,13 @@ pub fn sample(wanted: Request, current: Setup, event: Event, edit warnings: List
       == (fails and names_run(wanted, current, event, run))
   }
 
-  // There's a warning exactly when a report or a variable is left out.
+  // There's an omission exactly when a report or a variable is left out.
   claim if succeeds {
-    (warnings.size > old warnings.size) == leaves_out(wanted, current, event)
+    (omissions.size > old omissions.size) == leaves_out(wanted, current, event)
   }
 
   var usable_reports = List<ReportId>()
-  var values = event_values(wanted, current, event, edit usable_reports, edit warnings)
+  var values = event_values(wanted, current, event, edit usable_reports, edit omissions)
   run = "{values.swap_remove(wanted.run.id) else fail unknown_run()}"
   if run.is_blank() { fail unknown_run() }
   some(:integer(layer)) = values.swap_remove(wanted.layer.id) else fail LostLayer { run }
@@ -70,7 +89,7 @@ fn event_values(
   current: Setup,
   event: Event,
   edit used: List<ReportId>,
-  edit warnings: List<Text>,
+  edit omissions: List<Omission>,
 ) -> Map<VariableId, Value> {
   claim succeeds == (event.contents is some(:list(_)))
   claim every report: ReportId {
@@ -86,10 +105,10 @@ fn event_values(
   }
 
   claim if succeeds {
-    (warnings.size > old warnings.size) == leaves_out(wanted, current, event)
+    (omissions.size > old omissions.size) == leaves_out(wanted, current, event)
   }
 
-  readings = usable_readings(wanted, current, event.id, event.reports(), edit used, edit warnings)
+  readings = usable_readings(wanted, current, event.id, event.reports(), edit used, edit omissions)
   prove every variable: VariableId {
     every value: Value {
       reads(readings, variable, value) == event_gives(wanted, current, event, variable, value)
@@ -100,7 +119,7 @@ fn event_values(
     event_gives(wanted, current, event, reading.variable, reading.value)
   }
 
-  agreed_values(wanted, readings, edit warnings)
+  agreed_values(wanted, readings, edit omissions)
 }
 
 fn usable_readings(
@@ -109,7 +128,7 @@ fn usable_readings(
   event: EventId,
   reports: [Item],
   edit used: List<ReportId>,
-  edit warnings: List<Text>,
+  edit omissions: List<Omission>,
 ) -> List<Reading> {
   claim every variable: VariableId {
     every value: Value {
@@ -124,9 +143,9 @@ fn usable_readings(
         or any item in reports { is_usable_as(wanted, current, event, item, id) })
   }
 
-  // Each report that's left out gets a warning of its own.
-  claim warnings.size
-    == old warnings.size + reports.count(item => not is_usable(wanted, current, event, item))
+  // Each report that's left out is an omission of its own.
+  claim omissions.size
+    == old omissions.size + reports.count(item => not is_usable(wanted, current, event, item))
 
   var readings = List<Reading>()
   for at, item in reports {
@@ -138,7 +157,7 @@ fn usable_readings(
     }
 
     (report, labeled) = read_and_label(wanted, current, event, item) catch rejected {
-      warnings.push("a report was left out: {rejected.reason}")
+      omissions.push(:report(rejected.reason))
       continue
     }
 
@@ -247,7 +266,7 @@ fn single_value(item: Item, format: Format) -> Value? {
 fn agreed_values(
   wanted: Request,
   readings: [Reading],
-  edit warnings: List<Text>,
+  edit omissions: List<Omission>,
 ) -> Map<VariableId, Value> {
   claim every variable: VariableId {
     every value: Value {
@@ -256,8 +275,8 @@ fn agreed_values(
     }
   }
 
-  claim warnings.size >= old warnings.size
-  claim (warnings.size > old warnings.size)
+  claim omissions.size >= old omissions.size
+  claim (omissions.size > old omissions.size)
     == any variable: VariableId { is_disputed(readings, variable) }
 
   var values = Map<VariableId, Value>(), disputed = Set<VariableId>()
@@ -268,13 +287,13 @@ fn agreed_values(
     }
 
     invariant every variable in disputed { is_disputed(readings, variable) }
-    invariant warnings.size >= old warnings.size
-    invariant (warnings.size > old warnings.size) == (disputed.size > 0)
+    invariant omissions.size >= old omissions.size
+    invariant (omissions.size > old omissions.size) == (disputed.size > 0)
 
     earlier = values.put(reading.variable, reading.value) else continue
     if earlier != reading.value {
       name = wanted.variables[reading.variable].name
-      warnings.push("{name} was left out: it's given as both {earlier} and {reading.value}")
+      omissions.push(:variable(name, earlier, reading.value))
       disputed.add(reading.variable)
     }
   }

@@ -8,18 +8,20 @@ fn decoded(text: Str) -> Text {
     link("500: 10 11 12, 501: 13"),
   ])
   message = helpers.message(text)
-  var warnings = List<Text>()
-  kept = sample(wanted, current, protocol.read_event(message), edit warnings) catch failure {
-    warnings.push(match failure {
+  var omissions = List<Omission>()
+  kept = sample(wanted, current, protocol.read_event(message), edit omissions) catch failure {
+    return after_warnings(omissions, match failure {
       Rejected(rejected) => rejected.reason
       LostLayer(lost) => "{lost.run} with no layer"
     })
-
-    return warnings.join("; ")
   }
 
   cells = kept.measurements.map((id, value) => " {wanted.variables[id].name}={value}")
-  (warnings + ["{kept.run}/{kept.layer}{cells.sorted().join("")}"]).join("; ")
+  after_warnings(omissions, "{kept.run}/{kept.layer}{cells.sorted().join("")}")
+}
+
+fn after_warnings(omissions: [Omission], kept: Text) -> Text {
+  (omissions.map(omission => omission.warning()) + [kept]).join("; ")
 }
 
 fn with_identity(reports: List<(Int, Text)>) -> Text {

@@ -2,13 +2,13 @@
 import ./conversation { Conversation }
 import ./decode
 import ./doubts { Sighting }
+import ./fates { belongs_to, is_placed, reports }
 import ./layers { Entry, Layers, Run }
 import ./omissions { Omissions }
 import ./outcome { Outcome, Warnings }
 import ./protocol
 import ./replay { Replay }
 import ./request { Request, Variable }
-import ./setup { Setup }
 import ./sml { Message }
 import ./subjects { Subject, Timeline }
 
@@ -68,25 +68,6 @@ pub fn read_runs(wanted: Request, log: Str, edit outcome: Outcome) -> Decoded {
   }
 
   Decoded { runs, omitted, doubted, timeline, stop_line: replay.stop_line }
-}
-
-spec fn reports(wanted: Request, current: Setup, message: Message, entry: Entry) -> Bool {
-  protocol.event_in(message) is some(event)
-    and wanted.links.has(event.id)
-    and decode.is_about(wanted, current, event, entry.run, entry.layer)
-    and decode.measures(wanted, current, event, entry.variable, entry.value)
-}
-
-spec fn belongs_to(wanted: Request, current: Setup, message: Message, run: Text) -> Bool {
-  protocol.event_in(message) is some(event)
-    and wanted.links.has(event.id)
-    and decode.names_run(wanted, current, event, run)
-}
-
-spec fn is_placed(wanted: Request, current: Setup, message: Message, run: Text) -> Bool {
-  protocol.event_in(message) is some(event)
-    and wanted.links.has(event.id)
-    and any layer: i128 { decode.is_about(wanted, current, event, run, layer) }
 }
 
 // Records a requested event's measurements, omissions and reports, and returns its warnings.
@@ -181,36 +162,30 @@ fn gather(
     decode.measurements_fit(wanted, current, sent)
   }
 
-  var warnings = List<Text>()
-  sample = {
-    event = protocol.read_event(message)
-    if not wanted.links.has(event.id) { return Warnings {} }
-    decode.sample(wanted, history.setup, event, edit warnings)
-  } catch failure {
-    (reason, subject): (Text, Subject) = match failure {
-      decode.LostLayer(lost) => {
-        omitted.add_layerless(line, lost.run)
-        ("its layer isn't known", :run(lost.run))
+  examined = fates.examine(wanted, history.setup, message) else return Warnings {}
+  var texts = examined.omissions.map(omission => omission.warning())
+  subject: Subject = match take examined.fate {
+    :placed(sample, is_partial) => {
+      omitted.add_placed(line, sample.run, is_partial)
+      timeline.add(sample.run)
+      history.see(line, sample.run, sample.usable_reports)
+      if gathered.add(sample) == :conflicts {
+        texts.push("run {sample.run}, layer {sample.layer} has new values, so it gets another row")
       }
-      protocol.Rejected(rejected) => {
-        omitted.add_unplaced(line)
-        (rejected.reason, :unplaced(line, timeline.placed_count))
-      }
+
+      :run(sample.run)
     }
-
-    warnings.push("the event was left out: {reason}")
-    return Warnings { texts: warnings, subject }
+    :layerless(run) => {
+      omitted.add_layerless(line, run)
+      :run(run)
+    }
+    :runless => {
+      omitted.add_unplaced(line)
+      :unplaced(line, timeline.placed_count)
+    }
   }
 
-  // Each warning so far is about a report or a variable that was left out.
-  omitted.add_placed(line, sample.run, is_partial: not warnings.is_empty())
-  timeline.add(sample.run)
-  history.see(line, sample.run, sample.usable_reports)
-  if gathered.add(sample) == :conflicts {
-    warnings.push("run {sample.run}, layer {sample.layer} has new values, so it gets another row")
-  }
-
-  Warnings { texts: warnings, subject: :run(sample.run) }
+  Warnings { texts, subject }
 }
 
 fn warn_of_doubts(doubted: [Sighting], edit outcome: Outcome) {
