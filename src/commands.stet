@@ -114,7 +114,7 @@ pub fn write_verdicts(wanted: Request, known: Recipes, log: Str, only: Text? = n
   columns = wanted.measurements()
   doubted_by_run = decoded.doubted.group_by(seen => seen.run)
   judgments = decoded.runs.map(run => {
-    omitted_lines = decoded.omitted.against(run.name)
+    omitted_lines = decoded.timeline.against(run.name)
     doubted_lines = doubted_by_run.get(run.name)?.map(seen => seen.line) else []
     fitting = known.for_run(run.name)
     verdicts.judge(run, fitting, columns, omitted_lines, doubted_lines, decoded.stop_line)
@@ -139,7 +139,7 @@ spec fn is_releasable(run: Run, wanted: Request, known: Recipes, decoded: Decode
   known.for_run(run.name) is some(recipe)
     and verdicts.follows(run.rows, recipe, wanted.measurements())
     and decoded.stop_line is none
-    and every line: Int { not decoded.omitted.counts(run.name, line) }
+    and every line: Int { not decoded.timeline.counts(run.name, line) }
     and every seen in decoded.doubted { seen.run != run.name }
 }
 

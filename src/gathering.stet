@@ -4,21 +4,14 @@ import ./decode
 import ./doubts { Sighting }
 import ./fates { belongs_to, is_placed, reports }
 import ./layers { Entry, Layers, Run }
-import ./omissions { Omissions }
-import ./outcome { Outcome, Warnings }
+import ./outcome { Outcome, Subject, Warnings }
 import ./protocol
 import ./replay { Replay }
 import ./request { Request, Variable }
 import ./sml { Message }
-import ./subjects { Subject, Timeline }
+import ./timeline { Timeline }
 
-pub data Decoded {
-  runs: List<Run>,
-  omitted: Omissions,
-  doubted: List<Sighting>,
-  timeline: Timeline,
-  stop_line: Int?,
-}
+pub data Decoded { runs: List<Run>, doubted: List<Sighting>, timeline: Timeline, stop_line: Int? }
 
 // Reads each run's layers, and remarks on whatever is amiss with them.
 pub fn read_runs(wanted: Request, log: Str, edit outcome: Outcome) -> Decoded {
@@ -45,15 +38,14 @@ pub fn read_runs(wanted: Request, log: Str, edit outcome: Outcome) -> Decoded {
 
   claim outcome.has_error() == ((old outcome).has_error() or result.stop_line is not none)
 
-  var gathered = Layers.new(), omitted = Omissions.new(), timeline = Timeline.new()
+  var gathered = Layers.new(), timeline = Timeline.new()
   var replay = Replay.new(log), history = Conversation.new()
   while replay.next_event(edit history, edit outcome) is some((line, message)) {
     invariant every entry: Entry {
       if gathered.holds(entry) { decode.fits_column(wanted, entry.variable, entry.value) }
     }
 
-    warnings =
-      gather(edit gathered, edit omitted, edit timeline, edit history, wanted, line, message)
+    warnings = gather(edit gathered, edit timeline, edit history, wanted, line, message)
     outcome.warn(line, warnings)
   }
 
@@ -67,13 +59,12 @@ pub fn read_runs(wanted: Request, log: Str, edit outcome: Outcome) -> Decoded {
     outcome.remark(:note, "the requested events reported no layers")
   }
 
-  Decoded { runs, omitted, doubted, timeline, stop_line: replay.stop_line }
+  Decoded { runs, doubted, timeline, stop_line: replay.stop_line }
 }
 
 // Records a requested event's measurements, omissions and reports, and returns its warnings.
 fn gather(
   edit gathered: Layers,
-  edit omitted: Omissions,
   edit timeline: Timeline,
   edit history: Conversation,
   wanted: Request,
@@ -115,38 +106,11 @@ fn gather(
     (result.subject == :run(run)) == belongs_to(wanted, current, message, run)
   }
 
-  // If such an event is left out, it counts against that run and no other, and isn't a neighbor.
-  claim every run: Text {
-    if belongs_to(wanted, current, message, run) and not is_placed(wanted, current, message, run) {
-      omitted.adds_only(old omitted, run, line)
-    }
+  // Its fate is recorded once, unless it's known not to be requested.
+  claim Timeline.add.calls.size == if fates.is_unrequested(wanted, message) { 0 } else { 1 }
+  claim before Timeline.add(_, at, fate) {
+    at == line and fates.is_fate(wanted, current, message, fate)
   }
-
-  // No other event is recorded that way.
-  claim before Omissions.add_layerless(_, _, run) {
-    belongs_to(wanted, current, message, run) and not is_placed(wanted, current, message, run)
-  }
-
-  // An event that goes into a table is recorded under its run, and as partial exactly if it is.
-  claim Omissions.add_placed.calls.size <= 1
-  claim every run: Text {
-    if is_placed(wanted, current, message, run) {
-      any Omissions.add_placed(_, at, name, is_partial) returned _ {
-        at == line
-          and name == run
-          and protocol.event_in(message) is some(event)
-          and is_partial == decode.leaves_out(wanted, current, event)
-      }
-    }
-  }
-
-  claim (Omissions.add_placed called) == any run: Text { is_placed(wanted, current, message, run) }
-
-  // One with no known run is recorded as such, unless it's known not to be requested.
-  claim before Omissions.add_unplaced(_, at) { at == line }
-  claim (Omissions.add_unplaced never called)
-    == ((any run: Text { belongs_to(wanted, current, message, run) })
-      or (protocol.event_in(message) is some(event) and not wanted.links.has(event.id)))
 
   // Doubt falls on just a placed event's usable reports that a waiting S2F33 would rearrange.
   claim every seen: Sighting {
@@ -164,10 +128,9 @@ fn gather(
 
   examined = fates.examine(wanted, history.setup, message) else return Warnings {}
   var texts = examined.omissions.map(omission => omission.warning())
+  timeline.add(line, examined.fate)
   subject: Subject = match take examined.fate {
-    :placed(sample, is_partial) => {
-      omitted.add_placed(line, sample.run, is_partial)
-      timeline.add(sample.run)
+    :placed(sample, _) => {
       history.see(line, sample.run, sample.usable_reports)
       if gathered.add(sample) == :conflicts {
         texts.push("run {sample.run}, layer {sample.layer} has new values, so it gets another row")
@@ -175,14 +138,8 @@ fn gather(
 
       :run(sample.run)
     }
-    :layerless(run) => {
-      omitted.add_layerless(line, run)
-      :run(run)
-    }
-    :runless => {
-      omitted.add_unplaced(line)
-      :unplaced(line, timeline.placed_count)
-    }
+    :layerless(run) => :run(run)
+    :runless => :runless(line, timeline.next_position)
   }
 
   Warnings { texts, subject }

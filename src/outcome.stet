@@ -1,5 +1,5 @@
 // What a command returns: its output, the remarks for standard error, and so its exit code.
-import ./subjects { Subject }
+import ./timeline { Position }
 import ./verdicts { Verdict }
 
 pub table Severity | exit_code: u8 {
@@ -7,6 +7,12 @@ pub table Severity | exit_code: u8 {
   warning          | 1
   error            | 2
 }
+
+// What a remark is about, which decides whether --run prints it.
+pub type Subject =
+  | conversation
+  | run(Text)                     // One of its events or rows.
+  | runless(line: Int, Position)  // An event with no known run.
 
 pub data Remark { severity: Severity, text: Text, subject: Subject }
 
@@ -59,6 +65,6 @@ pub spec fn Outcome.errors(self) -> [Remark] {
   @remarks.filter(remark => remark.severity == :error)
 }
 
-pub spec fn Outcome.mentions_unplaced(self) -> Bool {
-  any remark in @remarks { remark.subject is :unplaced(_, _) }
+pub spec fn Outcome.mentions_runless(self) -> Bool {
+  any remark in @remarks { remark.subject is :runless(_, _) }
 }

@@ -1,7 +1,7 @@
 // Narrows what was decoded down to one run, for --run.
 import ./gathering { Decoded }
-import ./outcome { Outcome, Warnings }
-import ./subjects { Subject }
+import ./outcome { Outcome, Subject, Warnings }
+import ./timeline { Timeline }
 
 pub spec fn is_selected(run: Text, only: Text?) -> Bool { only is none or only == run }
 
@@ -10,7 +10,7 @@ pub spec fn is_selected(run: Text, only: Text?) -> Bool { only is none or only =
 pub spec fn tells(outcome: Outcome, warnings: Warnings, only: Text?) -> Bool {
   warnings.texts.is_empty() or match warnings.subject {
     :run(name) if not is_selected(name, only) => true
-    :unplaced(_, _) if only is not none => outcome.mentions_unplaced()
+    :runless(_, _) if only is not none => outcome.mentions_runless()
     else => outcome.has_trouble()
   }
 }
@@ -27,8 +27,8 @@ pub fn select(take decoded: Decoded, only: Text?, edit outcome: Outcome) -> Deco
     }
   }
 
-  claim identical(result.omitted, old decoded.omitted) and result.stop_line == old decoded.stop_line
-  claim result.doubted == old decoded.doubted
+  claim identical(result.timeline, old decoded.timeline)
+  claim result.doubted == old decoded.doubted and result.stop_line == old decoded.stop_line
   claim every run in result.runs {
     is_selected(run.name, only) and any was in old decoded.runs { identical(was, run) }
   }
@@ -40,7 +40,7 @@ pub fn select(take decoded: Decoded, only: Text?, edit outcome: Outcome) -> Deco
   }
 
   claim every remark in old outcome.remarks {
-    if remark.subject is :unplaced(_, _) { outcome.mentions_unplaced() }
+    if remark.subject is :runless(_, _) { outcome.mentions_runless() }
   }
 
   // No warning is left about another run.
@@ -51,15 +51,17 @@ pub fn select(take decoded: Decoded, only: Text?, edit outcome: Outcome) -> Deco
   name = only else return decoded
   var hidden: Subject? = none
   for remark in outcome.remarks {
-    if remark.subject is :unplaced(_, _) and not decoded.timeline.concerns(remark.subject, name) {
+    if remark.subject is :runless(_, _) and not concerns(remark.subject, name, decoded.timeline) {
       hidden = remark.subject
     }
   }
 
-  outcome.remarks.retain(remark => decoded.timeline.concerns(remark.subject, name))
+  outcome.remarks.retain(remark => concerns(remark.subject, name, decoded.timeline))
 
   // Even one that's far from this run's events could have been its own, so it mustn't go untold.
-  if hidden is some(subject) and subject is :unplaced(line, _) {
+  // The note stands in for the hidden warning, so it has that warning's subject. That is how
+  // `tells` knows that such events are still mentioned.
+  if hidden is some(subject) and subject is :runless(line, _) {
     text = "events with no known run were left out elsewhere, the last on line {line}"
     outcome.remark(:note, text, subject)
   }
@@ -67,4 +69,12 @@ pub fn select(take decoded: Decoded, only: Text?, edit outcome: Outcome) -> Deco
   decoded.runs.retain(run => run.name == name)
   if decoded.runs.is_empty() { outcome.remark(:warning, "no run is named \"{name}\"") }
   decoded
+}
+
+fn concerns(subject: Subject, run: Str, timeline: Timeline) -> Bool {
+  match subject {
+    :conversation => true
+    :run(name) => name == run
+    :runless(_, position) => timeline.surrounds(run, position)
+  }
 }
