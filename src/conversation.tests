@@ -21,7 +21,8 @@ test "a refused, aborted or unanswered request changes nothing" {
 
 test "a refusal says which request it was, and why" {
   var conversation = heard([link("50: 1")])
-  refusal = conversation.hear(2, helpers.message("S2F36 <B 5>.")) else panic("it was refused")
+  some(:refused(refusal)) =
+    conversation.hear(2, helpers.message("S2F36 <B 5>.")) else panic("it was refused")
   expect "{refusal.request}: {refusal.reason}"
     == "the S2F35 on line 1: a report doesn't exist (code 5)"
 }
@@ -81,7 +82,11 @@ fn expect_paired_as_modeled(headers: [Message], per_line: Int) {
       continue
     }
 
-    refused = conversation.hear(line, message).map(refusal => "{refusal.request}")
+    refused = conversation.hear(line, message).map(closed => match closed {
+      :refused(refusal) => "{refusal.request}"
+      :accepted(request) => panic("{request} was refused, but counted as accepted")
+    })
+
     expect refused == fitting.first_where(asked => asked.changes_setup())?.name()
     if fitting.first() is some(oldest) {
       waiting.remove(waiting.find(oldest) else panic("it waits"))
@@ -153,72 +158,4 @@ test "every short conversation is paired as in a plain list, even on one line" {
     headers = List.filled_by(6, at => choices[code / choices.size.pow(at) % choices.size])
     expect_paired_as_modeled(headers.map(header => header.numbered(number)), per_line)
   }
-}
-
-table Layout | ids: Str {
-  first      | "7 8"
-  swapped    | "8 7"
-  replaced   | "7 9"
-  longer     | "7 8 9"
-  deleted    | ""
-}
-
-table Response | sml: Str {
-  acceptance   | "S2F34 # <B 0>."
-  refusal      | "S2F34 # <B 3>."
-  abort        | "S2F0 # ."
-}
-
-// A Number is a transaction's or a report's.
-type Turn = ask(Number, entries: List<(Number, Layout)>) | answer(Number, Response) | report(Number)
-
-// The model tries each waiting request on a copy of the setup, and names it by its turn. All the
-// messages are on one line, and their numbers come round again.
-fn expect_doubted_as_modeled(turns: [Turn]) {
-  var conversation = heard([define("1: 7 8, 2: 7 8"), "S2F34 <B 0>."])
-  var waiting = Map<Number, (Int, Change)>(), raised = List<(Int, Int)>()
-  for now, turn in turns {
-    match turn {
-      :ask(number, entries) => if not waiting.has(number) {
-        written = entries.map(((report, layout)) => "{report}: {layout.ids}").join(",")
-        message = helpers.message(define(written, "#{number}"))
-        _ = conversation.hear(1, message)
-        waiting[number] = (now, helpers.change(message))
-      }
-      :answer(number, response) => if waiting.swap_remove(number) is some((asked, _)) {
-        _ = conversation.hear(1, helpers.message(response.sml.replace("#", "#{number}")))
-        if response != :acceptance { raised.retain(((_, cause)) => cause != asked) }
-      }
-      :report(number) => {
-        report = ReportId(number)
-        used = conversation.setup.reports.get(report) else continue
-        conversation.see(now, "R", [report])
-        for _, (asked, change) in waiting {
-          var tried = copy conversation.setup
-          tried.apply(change)
-          new = tried.reports.get(report) else continue
-          if new.size == used.size and new != used { raised.push((now, asked)) }
-        }
-      }
-    }
-
-    expect conversation.in_doubt().map(seen => seen.line)
-      == Set.of(raised.map(doubt => doubt.0)).keys()
-  }
-}
-
-test "reports are doubted as in the model, whatever is asked and answered" (turns: [Turn; 40]) {
-  expect_doubted_as_modeled(turns)
-}
-
-test "only an S2F33's last entry for a report can put it in doubt" {
-  expect_doubted_as_modeled([:ask(1, [(1, each(Layout.all)), (1, each(Layout.all))]), :report(1)])
-}
-
-test "a doubt outlasts an unclear reply, and the refusal of something else" {
-  var conversation = heard([define("1: 7 8"), "S2F34 <B 0>.", define("1: 8 7"), "S2F41 W ."])
-  conversation.see(5, "R", [ReportId(1)])
-  reply = each("S2F34 <U1 3>.", "S2F0 .", "S2F0 #9 .", "S2F34 #9 <B 3>.", "S2F36 <B 3>.", "S9F7 .")
-  _ = conversation.hear(6, helpers.message(reply)) catch _ { none }
-  expect conversation.in_doubt().map(seen => seen.line) == [5]
 }

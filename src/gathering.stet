@@ -1,7 +1,6 @@
 // Gathers a log's events into each run's layers, and warns of whatever is amiss with them.
-import ./conversation { Conversation }
 import ./decode
-import ./doubts { Sighting }
+import ./doubts { Sighting, Watch }
 import ./fates { belongs_to, is_placed, reports }
 import ./layers { Entry, Layers, Run }
 import ./outcome { Outcome, Subject, Warnings }
@@ -39,18 +38,18 @@ pub fn read_runs(wanted: Request, log: Str, edit outcome: Outcome) -> Decoded {
   claim outcome.has_error() == ((old outcome).has_error() or result.stop_line is not none)
 
   var gathered = Layers.new(), timeline = Timeline.new()
-  var replay = Replay.new(log), history = Conversation.new()
-  while replay.next_event(edit history, edit outcome) is some((line, message)) {
+  var replay = Replay.new(log), watch = Watch.new()
+  while replay.next_event(edit watch, edit outcome) is some((line, message)) {
     invariant every entry: Entry {
       if gathered.holds(entry) { decode.fits_column(wanted, entry.variable, entry.value) }
     }
 
-    warnings = gather(edit gathered, edit timeline, edit history, wanted, line, message)
+    warnings = gather(edit gathered, edit timeline, edit watch, wanted, line, message)
     outcome.warn(line, warnings)
   }
 
   // These warnings wait until now, since any later refusal could have removed a doubt.
-  doubted = history.in_doubt()
+  doubted = watch.in_doubt()
   warn_of_doubts(doubted, edit outcome)
 
   runs = gathered.runs()
@@ -66,13 +65,14 @@ pub fn read_runs(wanted: Request, log: Str, edit outcome: Outcome) -> Decoded {
 fn gather(
   edit gathered: Layers,
   edit timeline: Timeline,
-  edit history: Conversation,
+  edit watch: Watch,
   wanted: Request,
   line: Int,
   message: Message,
 ) -> Warnings {
-  spec current = old history.setup
-  claim identical(history.setup, current) and history.unanswered == old history.unanswered
+  spec current = old watch.history.setup
+  claim identical(watch.history.setup, current)
+    and watch.history.unanswered == old watch.history.unanswered
   claim every entry: Entry {
     gathered.holds(entry)
       == ((old gathered).holds(entry) or reports(wanted, current, message, entry))
@@ -118,20 +118,20 @@ fn gather(
       and is_placed(wanted, current, message, seen.run)
       and protocol.event_in(message) is some(event)
       and decode.carries(wanted, current, event, seen.read_by.report)
-      and history.may_rearrange(seen.read_by)
-    history.is_in_doubt(seen) == ((old history).is_in_doubt(seen) or is_new)
+      and watch.may_rearrange(seen.read_by)
+    watch.is_in_doubt(seen) == ((old watch).is_in_doubt(seen) or is_new)
   }
 
   proof if message.is_in_range() and protocol.event_in(message) is some(sent) {
     decode.measurements_fit(wanted, current, sent)
   }
 
-  examined = fates.examine(wanted, history.setup, message) else return Warnings {}
+  examined = fates.examine(wanted, watch.history.setup, message) else return Warnings {}
   var texts = examined.omissions.map(omission => omission.warning())
   timeline.add(line, examined.fate)
   subject: Subject = match take examined.fate {
     :placed(sample, _) => {
-      history.see(line, sample.run, sample.usable_reports)
+      watch.see(line, sample.run, sample.usable_reports)
       if gathered.add(sample) == :conflicts {
         texts.push("run {sample.run}, layer {sample.layer} has new values, so it gets another row")
       }

@@ -1,5 +1,6 @@
 // Goes through a log's messages in order, and remarks on its refusals, missing replies and errors.
 import ./conversation { Conversation, Sent, Unclear }
+import ./doubts { Watch }
 import ./outcome { Outcome }
 import ./protocol
 import ./sml { Message, SyntaxError }
@@ -13,17 +14,13 @@ pub fn Replay.new(log: Str) -> Replay { Replay { reader: sml.Reader.new(log) } }
 
 // Takes in the messages up to the next event, and returns that with its line. The replay is over
 // once this returns none: at the log's end, or at an error, after which nothing can be trusted.
-pub fn Replay.next_event(
-  edit self,
-  edit history: Conversation,
-  edit outcome: Outcome,
-) -> (Int, Message)? {
+pub fn Replay.next_event(edit self, edit watch: Watch, edit outcome: Outcome) -> (Int, Message)? {
   {
     while @reader.next() is some(message) {
       invariant outcome.errors() == (old outcome).errors()
 
       if protocol.is_event(message) { return (@reader.line, message) }
-      if history.hear(@reader.line, message) is some(refusal) {
+      if watch.hear(@reader.line, message) is some(refusal) {
         outcome.remark(:note, "{refusal.request} was refused: {refusal.reason}")
       }
     }
@@ -38,15 +35,15 @@ pub fn Replay.next_event(
     return none
   }
 
-  warn_of_missing_replies(history.unanswered, edit outcome)
+  warn_of_missing_replies(watch.history.unanswered, edit outcome)
   none
 }
 
 // Replays a whole log for its requests and replies alone.
 pub fn without_events(log: Str, edit outcome: Outcome) -> Conversation {
-  var replay = Replay.new(log), history = Conversation.new()
-  while replay.next_event(edit history, edit outcome) is not none {}
-  history
+  var replay = Replay.new(log), watch = Watch.new()
+  while replay.next_event(edit watch, edit outcome) is not none {}
+  watch.history
 }
 
 fn warn_of_missing_replies(unanswered: [Sent], edit outcome: Outcome) {
