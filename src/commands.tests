@@ -586,11 +586,11 @@ fn expect_checked(model: Model, recipe: ModelRecipe, is_broken: Bool, only: Text
   expect outcome.remarks == write_layers(wanted, log, :text, only).remarks
 
   has_failure = expected.any(line => line.contains("FAIL"))
-  is_in_doubt = expected.is_empty()
+  needs_attention = expected.is_empty()
     or expected.any(line => line.contains("HOLD"))
     or model.remarks.any(text => text.starts_with("warning"))
   expect outcome.exit_code()
-    == if is_broken { 2 } else if has_failure { 4 } else if is_in_doubt { 1 } else { 0 }
+    == if is_broken { 2 } else if has_failure { 4 } else if needs_attention { 1 } else { 0 }
 }
 
 fn complete_runs() -> List<Happening> {

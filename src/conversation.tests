@@ -39,7 +39,7 @@ test "replies are paired by number, in any order" {
   expect after.unanswered.map(sent => sent.line) == [3]
 }
 
-test "a reply that leaves the definitions in doubt is never guessed at" {
+test "a reply that leaves the definitions unclear is never guessed at" {
   expect heard([define("1: 7"), define("1: 8"), "S2F34 <B 0>."]) fails Unclear { line: 3, .. }
   expect heard([define("1: 7", "#1"), "S2F34 #2 <B 0>."]) fails Unclear { line: 2, .. }
   expect heard([define("1: 7"), "S2F34 <B 3>.", "S2F34 <B 0>."]) fails Unclear { line: 3, .. }
@@ -66,7 +66,7 @@ fn Asked.changes_setup(self) -> Bool { @function is 33 | 35 | 37 }
 
 fn Asked.name(self) -> Text { "the S2F{@function} on line {@line}" }
 
-// Every body is a refusal's, so only a doubt about which request is meant can be an error. A
+// Every body is a refusal's, so the only error is a reply that could answer several requests. A
 // message that gives one is left out, so that the rest are still tried.
 fn expect_paired_as_modeled(headers: [Message], per_line: Int) {
   var conversation = Conversation.new(), waiting = List<Asked>(), latest = 0
@@ -78,7 +78,7 @@ fn expect_paired_as_modeled(headers: [Message], per_line: Int) {
     })
 
     if fitting.size > 1 and fitting.any(asked => asked.changes_setup()) {
-      expect_doubt(conversation, line, message, fitting)
+      expect_unclear(conversation, line, message, fitting)
       continue
     }
 
@@ -107,12 +107,12 @@ fn expect_paired_as_modeled(headers: [Message], per_line: Int) {
   }
 }
 
-fn expect_doubt(take conversation: Conversation, line: Int, reply: Message, fitting: [Asked]) {
-  _ = conversation.hear(line, reply) catch doubt {
-    expect doubt.line == line
-    expect fitting.any(asked => doubt.reason.contains("answer {asked.name()} or"))
-    expect fitting.any(asked => doubt.reason.contains("or {asked.name()},"))
-    expect fitting.count(asked => doubt.reason.contains(asked.name())) > 1
+fn expect_unclear(take conversation: Conversation, line: Int, reply: Message, fitting: [Asked]) {
+  _ = conversation.hear(line, reply) catch unclear {
+    expect unclear.line == line
+    expect fitting.any(asked => unclear.reason.contains("answer {asked.name()} or"))
+    expect fitting.any(asked => unclear.reason.contains("or {asked.name()},"))
+    expect fitting.count(asked => unclear.reason.contains(asked.name())) > 1
     return
   }
 

@@ -406,7 +406,7 @@ test "a /* in quotes or after // starts no comment" with scenarios {
   })
 }
 
-test "nothing is decoded once the definitions are in doubt" with scenarios {
+test "nothing is decoded once the definitions are unclear" with scenarios {
   log = subscription() + layer_event("R", 1) + "S2F34 <B 0>." + layer_event("R", 2)
   with_tool(() => {
     expect decode_csv(log) == CommandResult {

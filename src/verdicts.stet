@@ -75,7 +75,7 @@ pub fn judge(
       and doubted_lines.is_empty()
       and stop_line is none)
 
-  // It fails exactly when one of its rows breaks the recipe, whatever else is in doubt.
+  // It fails exactly when one of its rows breaks the recipe, whatever other findings it has.
   claim (result.verdict() == :failed)
     == (fitting is some(recipe) and any_breaks(run.rows, recipe, columns))
 
