@@ -70,7 +70,7 @@ pub fn write_layers(wanted: Request, log: Str, style: Style, only: Text? = none)
       and every run in found.runs { not is_selected(run.name, only) or runs.has(run) }
   }
 
-  claim every gathering.gather(message: _) returned warnings {
+  claim every gathering.Gathered.add(message: _) returned warnings {
     selection.tells(result, warnings, only)
   }
 
@@ -105,7 +105,7 @@ pub fn write_verdicts(wanted: Request, known: Recipes, log: Str, only: Text? = n
       is_selected(run.name, only) and breaks_recipe(run, wanted, known)
     }
 
-  claim every gathering.gather(message: _) returned warnings {
+  claim every gathering.Gathered.add(message: _) returned warnings {
     selection.tells(result, warnings, only)
   }
 

@@ -3,7 +3,7 @@ import ./decode { Omission, Sample }
 import ./layers { Entry }
 import ./protocol
 import ./request { Request }
-import ./setup { ReportId, Setup }
+import ./setup { Setup }
 import ./sml { Message }
 
 pub type Fate =
@@ -22,6 +22,26 @@ pub fn examine(wanted: Request, current: Setup, message: Message) -> Examined? {
   // Nothing is left out without an omission that says so.
   claim if result is some(examined) {
     examined.omissions.is_empty() == (examined.fate is :placed(_, false))
+  }
+
+  // A sample has just what the event reports, and each value fits its column.
+  claim every entry: Entry {
+    reports(wanted, current, message, entry)
+      == (result is some(examined)
+        and examined.fate is :placed(sample, _)
+        and entry.run == sample.run
+        and entry.layer == sample.layer
+        and sample.measurements.get(entry.variable) == entry.value)
+  }
+
+  claim every entry: Entry {
+    if message.is_in_range() and reports(wanted, current, message, entry) {
+      decode.fits_column(wanted, entry.variable, entry.value)
+    }
+  }
+
+  proof if message.is_in_range() and protocol.event_in(message) is some(sent) {
+    decode.measurements_fit(wanted, current, sent)
   }
 
   var omissions = List<Omission>()

@@ -1,12 +1,15 @@
 // Gathers a log's events into each run's layers, and warns of whatever is amiss with them.
+part recording
+
 import ./decode
 import ./doubts { Sighting, Watch }
-import ./fates { belongs_to, is_placed, reports }
+import ./fates
 import ./layers { Entry, Layers, Run }
 import ./outcome { Outcome, Subject, Warnings }
 import ./protocol
 import ./replay { Replay }
 import ./request { Request, Variable }
+import ./setup { Setup }
 import ./sml { Message }
 import ./timeline { Timeline }
 
@@ -18,7 +21,7 @@ pub fn read_runs(wanted: Request, log: Str, edit outcome: Outcome) -> Decoded {
     if layers.shows(result.runs, entry) { decode.fits_column(wanted, entry.variable, entry.value) }
   }
 
-  claim every gather(message: _) returned warnings {
+  claim every Gathered.add(message: _) returned warnings {
     warnings.texts.is_empty() or outcome.warns_about(warnings.subject)
   }
 
@@ -37,74 +40,39 @@ pub fn read_runs(wanted: Request, log: Str, edit outcome: Outcome) -> Decoded {
 
   claim outcome.has_error() == ((old outcome).has_error() or result.stop_line is not none)
 
-  var gathered = Layers.new(), timeline = Timeline.new()
-  var replay = Replay.new(log), watch = Watch.new()
-  while replay.next_event(edit watch, edit outcome) is some((line, message)) {
+  var replay = Replay.new(log)
+  var gathered = Gathered { watch: Watch.new(), layers: Layers.new(), timeline: Timeline.new() }
+  while replay.next_event(edit gathered.watch, edit outcome) is some((line, message)) {
     invariant every entry: Entry {
-      if gathered.holds(entry) { decode.fits_column(wanted, entry.variable, entry.value) }
+      if gathered.layers.holds(entry) { decode.fits_column(wanted, entry.variable, entry.value) }
     }
 
-    warnings = gather(edit gathered, edit timeline, edit watch, wanted, line, message)
-    outcome.warn(line, warnings)
+    outcome.warn(line, gathered.add(wanted, line, message))
   }
 
   // These warnings wait until now, since any later refusal could have removed a doubt.
-  doubted = watch.in_doubt()
+  doubted = gathered.watch.in_doubt()
   warn_of_doubts(doubted, edit outcome)
 
-  runs = gathered.runs()
+  runs = gathered.layers.runs()
   warn_of_empty_cells(runs, wanted.measurements(), edit outcome)
   if runs.is_empty() {
     outcome.remark(:note, "the requested events reported no layers")
   }
 
-  Decoded { runs, doubted, timeline, stop_line: replay.stop_line }
+  Decoded { runs, doubted, timeline: gathered.timeline, stop_line: replay.stop_line }
 }
 
-// Records a requested event's measurements, omissions and reports, and returns its warnings.
-fn gather(
-  edit gathered: Layers,
-  edit timeline: Timeline,
-  edit watch: Watch,
-  wanted: Request,
-  line: Int,
-  message: Message,
-) -> Warnings {
-  spec current = old watch.history.setup
-  claim identical(watch.history.setup, current)
-    and watch.history.unanswered == old watch.history.unanswered
-  claim every entry: Entry {
-    gathered.holds(entry)
-      == ((old gathered).holds(entry) or reports(wanted, current, message, entry))
-  }
+// All that's known from the log so far.
+data Gathered { watch: Watch, layers: Layers, timeline: Timeline }
 
-  claim every entry: Entry {
-    if message.is_in_range() and reports(wanted, current, message, entry) {
-      decode.fits_column(wanted, entry.variable, entry.value)
-    }
-  }
-
-  // No column is filled by an event that it wasn't asked of.
-  claim every entry: Entry {
-    if gathered.holds(entry) and not (old gathered).holds(entry) {
-      protocol.event_in(message) is some(event) and wanted.asks(event.id, entry.variable)
-    }
-  }
-
-  // With no warning, the event wasn't requested, or else it has a place and nothing is left out.
-  claim if result.texts.is_empty() {
-    protocol.event_in(message) is some(event)
-      and if wanted.links.has(event.id) {
-        not decode.leaves_out(wanted, current, event) and any run: Text {
-          any layer: i128 { decode.is_about(wanted, current, event, run, layer) }
-        }
-      }
-  }
-
-  // The warnings are put down to a run exactly if the event is known to be that run's.
-  claim every run: Text {
-    (result.subject == :run(run)) == belongs_to(wanted, current, message, run)
-  }
+// Records what becomes of one event, and returns its warnings.
+fn Gathered.add(edit self, wanted: Request, line: Int, message: Message) -> Warnings {
+  spec current = old @watch.history.setup
+  claim identical(@watch.history, old @watch.history)
+  claim adds_measurements(wanted, current, message, old @layers, @layers)
+  claim adds_doubts(wanted, line, message, old @watch, @watch)
+  claim are_warnings_for(wanted, current, message, result)
 
   // Its fate is recorded once, unless it's known not to be requested.
   claim Timeline.add.calls.size == if fates.is_unrequested(wanted, message) { 0 } else { 1 }
@@ -112,34 +80,20 @@ fn gather(
     at == line and fates.is_fate(wanted, current, message, fate)
   }
 
-  // Doubt falls on just a placed event's usable reports that a waiting S2F33 would rearrange.
-  claim every seen: Sighting {
-    is_new = seen.line == line
-      and is_placed(wanted, current, message, seen.run)
-      and protocol.event_in(message) is some(event)
-      and decode.carries(wanted, current, event, seen.read_by.report)
-      and watch.may_rearrange(seen.read_by)
-    watch.is_in_doubt(seen) == ((old watch).is_in_doubt(seen) or is_new)
-  }
-
-  proof if message.is_in_range() and protocol.event_in(message) is some(sent) {
-    decode.measurements_fit(wanted, current, sent)
-  }
-
-  examined = fates.examine(wanted, watch.history.setup, message) else return Warnings {}
+  examined = fates.examine(wanted, @watch.history.setup, message) else return Warnings {}
   var texts = examined.omissions.map(omission => omission.warning())
-  timeline.add(line, examined.fate)
+  @timeline.add(line, examined.fate)
   subject: Subject = match take examined.fate {
     :placed(sample, _) => {
-      watch.see(line, sample.run, sample.usable_reports)
-      if gathered.add(sample) == :conflicts {
+      @watch.see(line, sample.run, sample.usable_reports)
+      if @layers.add(sample) == :conflicts {
         texts.push("run {sample.run}, layer {sample.layer} has new values, so it gets another row")
       }
 
       :run(sample.run)
     }
     :layerless(run) => :run(run)
-    :runless => :runless(line, timeline.next_position)
+    :runless => :runless(line, @timeline.next_position)
   }
 
   Warnings { texts, subject }
