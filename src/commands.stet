@@ -44,7 +44,7 @@ pub fn write_plan(wanted: Request, log: Str) -> Outcome {
     messages.push("// Step {index + 1} of {steps.size}: {step.title}\n{sml.write(message)}")
   }
 
-  for notice in planned.notices(wanted, history.setup) { outcome.remark(:note, notice) }
+  for note in planned.notes(wanted, history.setup) { outcome.remark(:note, note) }
   if steps.is_empty() {
     outcome.remark(:note, "the chamber already matches the request")
   }

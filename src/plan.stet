@@ -244,57 +244,61 @@ pub fn Plan.steps(self) -> List<Step> {
   steps.filter(step => step.change.size() > 0)
 }
 
-// What the user should be told about links and events outside the request. An earlier plan that was
-// cut short may have left such an event unlinked or disabled, but so may someone who meant to, so
-// that isn't undone.
-pub fn Plan.notices(self, wanted: Request, current: Setup) -> List<Text> {
+// What the user should be told about links and events outside the request: which of those events
+// send a report that will change, which stay disabled or unlinked, and which unrequested reports a
+// requested event gets back. An earlier plan that was cut short may have left such an event
+// unlinked or disabled, but so may someone who meant to, so that isn't undone.
+pub fn Plan.notes(self, wanted: Request, current: Setup) -> List<Text> {
   // Every plan names each disabled event outside the request that's linked to a requested report.
   claim every event, reports in current.links {
     if not wanted.links.has(event)
         and not current.is_enabled(event)
         and reports.any(report => wanted.reports.has(report)) {
-      result.has("event {event} is disabled, and will stay so")
+      result.has(disabled_note(event))
     }
   }
 
   // It names each unlinked one too.
   claim every event, former in current.former_links {
-    wanted.links.has(event) or result.has(unlinked_notice(event, former.reports))
+    wanted.links.has(event) or result.has(unlinked_note(event, former.reports))
   }
 
   // An event that a plan may have disabled gets one of those notes, whatever its reports are now.
   claim every event in current.stopped {
-    wanted.links.has(event)
-      or current.former_links.has(event)
-      or result.has("event {event} is disabled, and will stay so")
+    wanted.links.has(event) or current.former_links.has(event) or result.has(disabled_note(event))
   }
 
-  var notices = List<Text>()
+  var notes = @changed_report_notes(wanted, current)
+  notes.append(left_disabled(wanted, current).map(disabled_note))
+  for event, former in current.former_links {
+    if wanted.links.has(event) {
+      notes.append(restored_report_notes(wanted, current, event))
+    } else {
+      notes.push(unlinked_note(event, former.reports))
+    }
+  }
+
+  notes
+}
+
+fn Plan.changed_report_notes(self, wanted: Request, current: Setup) -> List<Text> {
+  var notes = List<Text>()
   for event, reports in current.links {
     if wanted.links.has(event) { continue }
     for report in reports {
       if @delete.has(report) {
-        notices.push("event {event} also sends report {report}, which will change")
+        notes.push("event {event} also sends report {report}, which will change")
       }
     }
   }
 
-  disabled = left_disabled(wanted, current)
-  for event in disabled { notices.push("event {event} is disabled, and will stay so") }
-  prove every event in disabled { notices.has("event {event} is disabled, and will stay so") }
+  notes
+}
 
-  for event, former in current.former_links {
-    if wanted.links.get(event) is some(requested) {
-      for report in restored_reports(wanted, current, event) {
-        if not requested.has(report) { notices.push("event {event} gets back report {report}") }
-      }
-    } else {
-      notices.push(unlinked_notice(event, former.reports))
-    }
-  }
-
-  prove every event in disabled { notices.has("event {event} is disabled, and will stay so") }
-  notices
+fn restored_report_notes(wanted: Request, current: Setup, event: EventId) -> List<Text> {
+  restored_reports(wanted, current, event)
+    .filter(report => not wanted.links[event].has(report))
+    .map(report => "event {event} gets back report {report}")
 }
 
 // The disabled events outside the request that are worth a note. An unlinked one has its own.
@@ -316,7 +320,13 @@ fn left_disabled(wanted: Request, current: Setup) -> Set<EventId> {
     .filter(event => not wanted.links.has(event) and not current.former_links.has(event))
 }
 
-fn unlinked_notice(event: EventId, reports: [ReportId]) -> Text {
+fn disabled_note(event: EventId) -> Text {
+  claim result == "event {event} is disabled, and will stay so"
+
+  "event {event} is disabled, and will stay so"
+}
+
+fn unlinked_note(event: EventId, reports: [ReportId]) -> Text {
   claim result.starts_with("event {event} was unlinked")
 
   "event {event} was unlinked from reports {reports}, and will stay so"

@@ -229,12 +229,10 @@ fn expect_notes_about(other: EventId, wanted: Request, past: [Change], later_cut
     cuts: Cuts = [first_cut]
     for cut in cuts + later_cuts + [6] {
       send_plan(wanted, cut, edit chamber, edit current)
-      notices = make(wanted, current).notices(wanted, current)
+      notes = make(wanted, current).notes(wanted, current)
       (is_enabled, reports) = (chamber.enabled.has(other), chamber.sent_by(other))
       if is_enabled != original.enabled.has(other) or reports != original.sent_by(other) {
-        expect notices.any(
-          notice => notice.starts_with("event {other}") and notice.ends_with("stay so")
-        )
+        expect notes.any(note => note.starts_with("event {other}") and note.ends_with("stay so"))
       }
 
       stopped = chamber.links.filter(((event, report)) => {
@@ -244,7 +242,7 @@ fn expect_notes_about(other: EventId, wanted: Request, past: [Change], later_cut
       })
 
       expected = stopped.map(((event, _)) => "event {event} is disabled, and will stay so")
-      expect notices.filter(notice => notice.contains("is disabled")).sorted()
+      expect notes.filter(note => note.contains("is disabled")).sorted()
         == Set.of(expected).keys().sorted()
     }
   }
@@ -287,12 +285,12 @@ test "a stopped event is restarted or named, however the request and the reports
     once_enabled.extend(chamber.enabled)
     wanted = request_for(attempt.wishes)
     next = make(wanted, current)
-    notices = next.notices(wanted, current).filter(notice => notice.ends_with("stay so"))
+    notes = next.notes(wanted, current).filter(note => note.ends_with("stay so"))
     for event in once_enabled {
       if chamber.enabled.has(event) or next.enable.has(event) {
-        expect not notices.has("event {event} is disabled, and will stay so")
+        expect not notes.has("event {event} is disabled, and will stay so")
       } else {
-        expect notices.count(notice => notice.starts_with("event {event} ")) == 1
+        expect notes.count(note => note.starts_with("event {event} ")) == 1
       }
     }
 
@@ -351,7 +349,7 @@ test "an event gets back what a model says, whatever happened before and after a
     for change in changes(happening.requests()) { current.apply(change) }
     past = happenings[..at + 1]
     next = make(wanted, current)
-    expect next.notices(wanted, current).filter(notice => notice.contains("gets back"))
+    expect next.notes(wanted, current).filter(note => note.contains("gets back"))
       == coming_back(past)
         .filter(report => report != 10)
         .map(report => "event 501 gets back report {report}")
