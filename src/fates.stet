@@ -24,7 +24,7 @@ pub fn examine(wanted: Request, current: Setup, message: Message) -> Examined? {
     examined.omissions.is_empty() == (examined.fate is :placed(_, false))
   }
 
-  // A sample has just what the event reports, and each value fits its column.
+  // A sample has just what the event reports.
   claim every entry: Entry {
     reports(wanted, current, message, entry)
       == (result is some(examined)
@@ -32,16 +32,6 @@ pub fn examine(wanted: Request, current: Setup, message: Message) -> Examined? {
         and entry.run == sample.run
         and entry.layer == sample.layer
         and sample.measurements.get(entry.variable) == entry.value)
-  }
-
-  claim every entry: Entry {
-    if message.is_in_range() and reports(wanted, current, message, entry) {
-      decode.fits_column(wanted, entry.variable, entry.value)
-    }
-  }
-
-  proof if message.is_in_range() and protocol.event_in(message) is some(sent) {
-    decode.measurements_fit(wanted, current, sent)
   }
 
   var omissions = List<Omission>()

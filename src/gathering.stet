@@ -47,6 +47,11 @@ pub fn read_runs(wanted: Request, log: Str, edit outcome: Outcome) -> Decoded {
       if gathered.layers.holds(entry) { decode.fits_column(wanted, entry.variable, entry.value) }
     }
 
+    invariant replay.stop_line is none and outcome.errors() == (old outcome).errors()
+    invariant every Gathered.add(message: _) returned warnings {
+      warnings.texts.is_empty() or outcome.warns_about(warnings.subject)
+    }
+
     outcome.warn(line, gathered.add(wanted, line, message))
   }
 
@@ -78,6 +83,10 @@ fn Gathered.add(edit self, wanted: Request, line: Int, message: Message) -> Warn
   claim Timeline.add.calls.size == if fates.is_unrequested(wanted, message) { 0 } else { 1 }
   claim before Timeline.add(_, at, fate) {
     at == line and fates.is_fate(wanted, current, message, fate)
+  }
+
+  proof if message.is_in_range() and protocol.event_in(message) is some(sent) {
+    decode.measurements_fit(wanted, current, sent)
   }
 
   examined = fates.examine(wanted, @watch.history.setup, message) else return Warnings {}

@@ -15,9 +15,20 @@ pub fn Replay.new(log: Str) -> Replay { Replay { reader: sml.Reader.new(log) } }
 // Takes in the messages up to the next event, and returns that with its line. The replay is over
 // once this returns none: at the log's end, or at an error, after which nothing can be trusted.
 pub fn Replay.next_event(edit self, edit watch: Watch, edit outcome: Outcome) -> (Int, Message)? {
+  claim outcome.keeps_warnings(old outcome)
+
+  // Only an error gives it a line to stop at, and that error is about the conversation.
+  claim if old @stop_line is none {
+    outcome.has_error() == ((old outcome).has_error() or @stop_line is not none)
+  }
+
+  claim every remark in outcome.errors() {
+    remark.subject == :conversation or (old outcome).errors().has(remark)
+  }
+
   {
     while @reader.next() is some(message) {
-      invariant outcome.errors() == (old outcome).errors()
+      invariant outcome.keeps_warnings(old outcome) and outcome.errors() == (old outcome).errors()
 
       if protocol.is_event(message) { return (@reader.line, message) }
       if watch.hear(@reader.line, message) is some(refusal) {

@@ -4,7 +4,7 @@ part of doubts
 // Positions among the sightings.
 type Positions = List<Size>
 
-// A mark is never removed, so it's only for a doubt that no refusal can remove any more.
+// A sighting is marked once it's in doubt for good, so a mark is never removed.
 type Sightings {
   all: List<Sighting> = [],
   // They're grouped by definition, so that a request needn't visit them all.

@@ -31,6 +31,13 @@ pub fn Timeline.new() -> Timeline { Timeline {} }
 pub fn Timeline.add(edit self, line: Int, fate: Fate) {
   claim @records(old self, line, fate)
 
+  // No later event takes back what counts against a run.
+  claim every run: Text {
+    every earlier: Int {
+      if (old self).counts(run, earlier) { @counts(run, earlier) }
+    }
+  }
+
   match fate {
     :placed(sample, is_partial) => {
       edit events = @by_run.get_or_insert(sample.run, RunEvents {})
@@ -49,7 +56,12 @@ pub fn Timeline.against(self, run: Str) -> List<Int> {
 
   events = @by_run.get(run) else return []
   var lines = copy events.left_out
-  for position in events.placed {
+  for at, position in events.placed {
+    invariant every line: Int {
+      lines.has(line)
+        == (events.left_out.has(line) or any done in events.placed[..at] { @is_beside(line, done) })
+    }
+
     if @runless.get(position) is some(just_before) { lines.extend(just_before) }
     if @runless.get(position + 1) is some(just_after) { lines.extend(just_after) }
   }
@@ -69,10 +81,13 @@ pub fn Timeline.surrounds(self, run: Str, position: Position) -> Bool {
 
 // Whether the line has a left-out event of the run's own, or one with no known run beside its own.
 pub spec fn Timeline.counts(self, run: Text, line: Int) -> Bool {
-  @has_left_out(run, line) or any position: Position {
-    @has_placed(run, position)
-      and (@has_runless(line, position) or @has_runless(line, position + 1))
-  }
+  @has_left_out(run, line)
+    or any position: Int { @has_placed(run, position) and @is_beside(line, position) }
+}
+
+// Whether the line has an event with no known run, just before or just after this placed one.
+spec fn Timeline.is_beside(self, line: Int, placed: Int) -> Bool {
+  @has_runless(line, placed) or @has_runless(line, placed + 1)
 }
 
 // Whether all that has changed is that an event with this line and fate comes last.
