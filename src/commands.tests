@@ -3,7 +3,6 @@
 import ./drawn_requests { EventNumber, Quantity, ReportNumber, Wish, Wishes, mended, request_for }
 import ./helpers { define, enable, link }
 import ./outcome { Remark }
-import ./sml { Message }
 
 // Events 500 and 501 each give a part of a layer's row, and event 502 isn't requested.
 fn two_event_request() -> Request {
@@ -657,8 +656,7 @@ test "a written plan has the proved steps, and once it's accepted each event dec
 
   written = write_plan(wanted, log).output
   log += written
-  var reader = sml.Reader.new(written), sent = List<Message>()
-  while reader.next() is some(message) { sent.push(message) }
+  sent = helpers.messages(written)
   proved = plan.make(wanted, helpers.setup_after(past.map(order => order.sml()))).steps()
   expect sent.map(helpers.change) == proved.map(step => step.change)
 

@@ -11,6 +11,12 @@ pub fn message(text: Str) -> Message {
   reader.next() else panic("the test gives a message")
 }
 
+pub fn messages(text: Str) -> List<Message> {
+  var reader = sml.Reader.new(text), found = List<Message>()
+  while reader.next() is some(next) { found.push(next) }
+  found
+}
+
 // These return SML. Ids are given as in "100: 1 2, 101:", which is 100 with 1 and 2, and 101 with
 // none.
 pub fn define(entries: Str, number: Str = "") -> Text { "S2F33 W {number} {nested(entries)} .\n" }

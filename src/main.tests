@@ -2,7 +2,6 @@
 import server/scenarios { CommandResult, run_command, start_command, write_file }
 import ./drawn_requests { Wish }
 import ./helpers { define, enable, event, example_recipes, example_request, link }
-import ./sml
 
 const before: Str = embed "../examples/before.sml"
 const example_log: Str = embed "../examples/conversation.sml"
@@ -39,10 +38,10 @@ test "a plan counts once it's accepted, and not when it's sent" with scenarios {
   replies = "S2F38 #4 <B 0>. S2F36 #5 <B 0>. S2F34 #6 <B 0>. S2F34 #7 <B 0>. S2F36 #8 <B 0>."
   with_tool(() => {
     log = before + expected_plan + replies
-    expect run_command("plan request.json -", input: log + "S2F38 #9 <B 0>.")
+    expect plan(log + "S2F38 #9 <B 0>.")
       == CommandResult { stderr: "note: the chamber already matches the request\n" }
 
-    unfinished = run_command("plan request.json -", input: log)
+    unfinished = plan(log)
     expect unfinished.exit_code == 1 and unfinished.stderr.contains("has no reply")
     expect unfinished.stdout.starts_with("// Step 1 of 1: Enable events\nS2F37 W #10\n")
   })
@@ -53,14 +52,13 @@ test "plan says what becomes of other people's events" with scenarios {
     linked = before + link("600: 10 11") + "S2F36 <B 0>."
     unlinked = linked + link("500:, 600:") + "S2F36 <B 0>."
     relinked = unlinked + link("600: 10") + "S2F36 <B 0>."
-    expect run_command("plan request.json -", input: linked).stderr.lines() == [
+    expect plan(linked).stderr.lines() == [
       "note: event 600 also sends report 11, which will change",
       "note: event 600 is disabled, and will stay so",
     ]
-    expect run_command("plan request.json -", input: unlinked).stderr
+    expect plan(unlinked).stderr
       == "note: event 600 was unlinked from reports [10, 11], and will stay so\n"
-    expect run_command("plan request.json -", input: relinked).stderr
-      == "note: event 600 is disabled, and will stay so\n"
+    expect plan(relinked).stderr == "note: event 600 is disabled, and will stay so\n"
   })
 }
 
@@ -72,10 +70,9 @@ fn answered(sent: Str, code: Int) -> Text {
 fn accepted(requests: [Text]) -> Text { requests.map(sent => answered(sent, 0)).join("") }
 
 fn expect_plan(log: Str, steps: [Text], notes: [Text]) {
-  planned = run_command("plan request.json -", input: log)
-  var reader = sml.Reader.new(planned.stdout), sent = List<Text>()
-  while reader.next() is some(message) { sent.push("{helpers.change(message)}") }
-  expect sent == steps.map(step => "{helpers.change(helpers.message(step))}")
+  planned = plan(log)
+  expect helpers.messages(planned.stdout).map(helpers.change)
+    == steps.map(step => helpers.change(helpers.message(step)))
   expect planned.stderr == notes.map(note => "note: {note}\n").join("")
   expect planned.exit_code == 0
 }
@@ -95,6 +92,12 @@ fn cut_short() -> Text {
 }
 
 const define_refused = "the S2F33 on line 7 was refused: not enough space (code 1)"
+
+// The example request, with report 12 in place of 11.
+const renumbered: List<Wish> = [
+  Wish { report: 10, quantities: [:run, :layer], events: [500] },
+  Wish { report: 12, quantities: [:temperature, :pressure, :thickness], events: [500] },
+]
 
 test "an event gets back its reports after a refused definition" with scenarios {
   with_tool(
@@ -119,14 +122,14 @@ test "an event gets back its reports after a refused or unanswered link" with sc
       ],
     )
 
-    unanswered = run_command("plan request.json -", input: log + relink)
+    unanswered = plan(log + relink)
     expect unanswered.exit_code == 1 and unanswered.stdout.contains("<U4 10> <U4 77> <U4 11>")
   })
 }
 
 test "a deleted report doesn't come back once the request has another id" with scenarios {
   with_tool(() => {
-    write_file("request.json", example_request.replace(`"id": 11`, `"id": 12`))
+    write_request(renumbered)
     expect_plan(
       cut_short() + answered(define(new_report), 4),
       [define("12: 2001 2002 2003"), link("500: 10 77 12"), enable(true, "500")],
@@ -216,7 +219,7 @@ test "an event that a plan left disabled is named even once it shares no report"
       notes,
     )
 
-    write_file("request.json", example_request.replace(`"id": 11`, `"id": 12`))
+    write_request(renumbered)
     expect_plan(
       log,
       [link("500:"), define("12: 2001 2002 2003"), link("500: 10 11 12"), enable(true, "500")],
@@ -242,7 +245,7 @@ test "ids are written in the request's types, and never cut down to fit" with sc
 
 test "nothing is planned from input that can't be understood" with scenarios {
   with_tool(() => {
-    expect run_command("plan request.json -", input: define("1: 2") + "S2F34 <B")
+    expect plan(define("1: 2") + "S2F34 <B")
       == CommandResult { exit_code: 2, stderr: "error: stopped at line 2: expected a value or >\n" }
     expect run_command("plan request.json x")
       == CommandResult { exit_code: 2, stderr: "error: \"x\": no such file or folder\n" }
@@ -275,7 +278,7 @@ test "decode prints a table for each run, and says what's missing from it" with 
 
     """
   with_tool(() => {
-    decoded = run_command("decode request.json -", input: example_log)
+    decoded = decode(example_log)
     expect decoded.exit_code == 1 and decoded.stdout == stdout
     expect decoded.stderr.lines() == [
       "note: the S2F33 on line 27 was refused: not enough space (code 1)",
@@ -288,10 +291,17 @@ test "decode prints a table for each run, and says what's missing from it" with 
 
 const csv_heading = "run,layer,temperature (C),pressure (Pa),thickness (nm)\n"
 
-fn decode_csv(log: Str) -> CommandResult { run_command("decode request.json - --csv", input: log) }
+fn plan(log: Str) -> CommandResult { run_command("plan request.json -", input: log) }
 
+fn decode(log: Str, options: Str = "") -> CommandResult {
+  run_command("decode request.json - {options}", input: log)
+}
+
+fn decode_csv(log: Str) -> CommandResult { decode(log, "--csv") }
+
+// The chamber accepts the example request's reports and links, on lines 1 and 2.
 fn subscription() -> Text {
-  define("10: 1001 1002, 11: 2001 2002 2003") + "S2F34 <B 0>. {link("500: 10 11")} S2F36 <B 0>.\n"
+  accepted([define("10: 1001 1002, {new_report}"), link("500: 10 11")])
 }
 
 fn layer_event(run: Str, layer: Int, values: Str = "<F4 1> <F4 2> <F4 3>") -> Text {
@@ -320,7 +330,7 @@ test "a layer that's reported with other values keeps both" with scenarios {
     expect decode_csv(log) == CommandResult {
       exit_code: 1,
       stdout: csv_heading + "R,1,1,2,3\nR,1,1,2,4\n",
-      stderr: "warning: line 5: run R, layer 1 has new values, so it gets another row\n",
+      stderr: "warning: line 4: run R, layer 1 has new values, so it gets another row\n",
     }
   })
 }
@@ -331,7 +341,7 @@ test "an event with no run isn't put in the one before it" with scenarios {
     expect decode_csv(log) == CommandResult {
       exit_code: 1,
       stdout: csv_heading + "R,1,1,2,3\n",
-      stderr: "warning: line 5: the event was left out: its run isn't known\n",
+      stderr: "warning: line 4: the event was left out: its run isn't known\n",
     }
   })
 }
@@ -347,11 +357,11 @@ test "a comment that ends in a carriage return hides no later layer" with scenar
 test "two lost quotes can't hide the messages between carriage returns" with scenarios {
   hidden = layer_event("R", 2).replace("\n", "\r")
   log = subscription() + layer_event("R", 1) + "S10F1 <A \"door> .\r{hidden}S10F1 <A shut\"> .\r"
-  stderr = "error: stopped at line 5: a quote isn't closed\n"
+  stderr = "error: stopped at line 4: a quote isn't closed\n"
   with_tool(() => {
     expect decode_csv(log)
       == CommandResult { exit_code: 2, stdout: csv_heading + "R,1,1,2,3\n", stderr }
-    expect run_command("plan request.json -", input: log) == CommandResult { exit_code: 2, stderr }
+    expect plan(log) == CommandResult { exit_code: 2, stderr }
   })
 }
 
@@ -382,7 +392,7 @@ test "a comment that lacks its end can't hide a redefinition" with scenarios {
     expect decode_csv(log) == CommandResult {
       exit_code: 2,
       stdout: csv_heading + first_row,
-      stderr: "error: stopped at line 5: a comment isn't closed before the next /*\n",
+      stderr: "error: stopped at line 4: a comment isn't closed before the next /*\n",
     }
   })
 }
@@ -390,7 +400,7 @@ test "a comment that lacks its end can't hide a redefinition" with scenarios {
 test "nothing is planned after a comment that lacks its end" with scenarios {
   log = "// Monday\n/* the setup\n{subscription()}/* done */\n"
   with_tool(() => {
-    expect run_command("plan request.json -", input: log) == CommandResult {
+    expect plan(log) == CommandResult {
       exit_code: 2,
       stderr: "error: stopped at line 2: a comment isn't closed before the next /*\n",
     }
@@ -412,7 +422,7 @@ test "nothing is decoded once the definitions are unclear" with scenarios {
     expect decode_csv(log) == CommandResult {
       exit_code: 2,
       stdout: csv_heading + "R,1,1,2,3\n",
-      stderr: "error: stopped at line 5: this reply's request isn't in the conversation\n",
+      stderr: "error: stopped at line 4: this reply's request isn't in the conversation\n",
     }
   })
 }
@@ -436,7 +446,7 @@ test "an abort that could be a remote command's stops the reading" with scenario
       stderr: stderr + "note: the requested events reported no layers\n",
     }
 
-    expect run_command("plan request.json -", input: log) == CommandResult { exit_code: 2, stderr }
+    expect plan(log) == CommandResult { exit_code: 2, stderr }
   })
 }
 
@@ -450,7 +460,7 @@ test "an abort can't be of a message that's answered, has no W or is in another 
   with_tool(() => {
     expect decode_csv(log) == CommandResult {
       stdout: csv_heading + first_row,
-      stderr: "note: the S2F33 on line 4 was refused: the transaction was aborted\n",
+      stderr: "note: the S2F33 on line 3 was refused: the transaction was aborted\n",
     }
   })
 }
@@ -466,7 +476,7 @@ test "other requests and their replies get no remark by themselves" with scenari
 }
 
 fn expect_headers(log: Str, headers: [Str]) {
-  planned = run_command("plan request.json -", input: log)
+  planned = plan(log)
   expect planned.stdout.lines().filter(line => line.starts_with("S")) == headers
   expect planned.exit_code == 0 and planned.stderr == ""
 }
@@ -538,13 +548,13 @@ test "decode matches a model that only remembers the last accepted layout" (
   })
 }
 
-// A conversation in which these lines start at line 7.
-fn log_of(lines: [Text]) -> Text { subscription() + "\n\n\n" + lines.join("") }
+// The subscription, and then these lines.
+fn log_of(lines: [Text]) -> Text { subscription() + lines.join("") }
 
 // Checks a conversation with these lines. The remarks have to be decode's.
 fn expect_verdicts(lines: [Text], exit_code: u8, printed: [Str]) {
   log = log_of(lines)
-  expect run_command("check request.json recipes.json -", input: log) == CommandResult {
+  expect check(log) == CommandResult {
     exit_code,
     stdout: printed.map(line => "{line}\n").join(""),
     stderr: decode_csv(log).stderr,
@@ -640,23 +650,23 @@ test "left-out data holds its own run, or else the runs on each side" with scena
   ]
   printed = [
     "AR-1: HOLD (AR2)",
-    "  line 9: data left out",
+    "  line 5: data left out",
     "AR-2: HOLD (AR2)",
     "  layer 2: no temperature",
     "  layer 2: no pressure",
     "  layer 2: no thickness",
-    "  line 9: data left out",
-    "  line 11: data left out",
+    "  line 5: data left out",
+    "  line 7: data left out",
     "AR-3: PASS (AR2)",
     "AR-4: HOLD (AR2)",
-    "  line 14: data left out",
+    "  line 10: data left out",
   ]
   with_tool(() => expect_verdicts(log, 1, printed))
 }
 
 test "events with no readable id are left out whole, and unrequested ones aren't" with scenarios {
   log = [event(600, []), "S6F11 . S6F11 <L> .\n", good_run("AR-1"), good_run("AR-2")]
-  printed = ["AR-1: HOLD (AR2)", "  line 8: data left out", "AR-2: PASS (AR2)"]
+  printed = ["AR-1: HOLD (AR2)", "  line 4: data left out", "AR-2: PASS (AR2)"]
   with_tool(() => expect_verdicts(log, 1, printed))
 }
 
@@ -669,11 +679,11 @@ test "no run passes after an error, whose exit code comes before a failure's" wi
   ]
   printed = [
     "AR-1: HOLD (AR2)",
-    "  line 10: reading stopped",
+    "  line 6: reading stopped",
     "AR-2: FAIL (AR2)",
     "  layer 1: thickness 13.4 is below 13.5",
     "  layer 2: missing",
-    "  line 10: reading stopped",
+    "  line 6: reading stopped",
   ]
   with_tool(() => expect_verdicts(log, 2, printed))
 }
@@ -690,10 +700,7 @@ test "nothing is checked if any recipe has a fault" with scenarios {
   stderr = "error: recipes.json: recipe \"Mirror\", layer 1: no column is named \"thicknes\"\n"
   with_tool(() => {
     write_file("recipes.json", example_recipes.replace(`"recipes": [`, mirror))
-    expect run_command(
-      "check request.json recipes.json -",
-      input: subscription() + good_run("AR-1"),
-    ) == CommandResult { exit_code: 2, stderr }
+    expect check(subscription() + good_run("AR-1")) == CommandResult { exit_code: 2, stderr }
   })
 }
 
@@ -710,9 +717,11 @@ fn three_runs() -> Text {
   ])
 }
 
-fn check_run(name: Str, log: Str) -> CommandResult {
-  run_command("check request.json recipes.json - --run {name}", input: log)
+fn check(log: Str, options: Str = "") -> CommandResult {
+  run_command("check request.json recipes.json - {options}", input: log)
 }
+
+fn check_run(name: Str, log: Str) -> CommandResult { check(log, "--run {name}") }
 
 test "check --run gives one run's verdict, warnings and exit code" with scenarios {
   with_tool(() => {
@@ -720,7 +729,7 @@ test "check --run gives one run's verdict, warnings and exit code" with scenario
     expect check_run("AR-1", three_runs()) == CommandResult {
       exit_code: 4,
       stdout: "AR-1: FAIL (AR2)\n  layer 2: 2 rows\n  layer 2: thickness 34.1 is above 34\n",
-      stderr: "warning: line 9: run AR-1, layer 2 has new values, so it gets another row\n",
+      stderr: "warning: line 5: run AR-1, layer 2 has new values, so it gets another row\n",
     }
 
     held = check_run("AR-20", three_runs())
@@ -730,10 +739,10 @@ test "check --run gives one run's verdict, warnings and exit code" with scenario
         "  layer 2: no temperature",
         "  layer 2: no pressure",
         "  layer 2: no thickness",
-        "  line 12: data left out",
+        "  line 8: data left out",
       ]
     expect held.stderr.lines() == [
-      "warning: line 12: a report was left out: expected one F4 for pressure in report 11, but got 1 A value",
+      "warning: line 8: a report was left out: expected one F4 for pressure in report 11, but got 1 A value",
       "warning: run AR-20, layer 2 has no temperature or pressure or thickness",
     ]
   })
@@ -748,8 +757,7 @@ test "decode --run prints one run's table" with scenarios {
 
     """
   with_tool(() => {
-    expect run_command("decode request.json - --run AR-2", input: three_runs())
-      == CommandResult { stdout }
+    expect decode(three_runs(), "--run AR-2") == CommandResult { stdout }
   })
 }
 
@@ -760,9 +768,9 @@ test "--run matches an integer as decode shows it" with scenarios {
 
   with_tool(() => {
     write_file("request.json", example_request.replace(`"type": "A"`, `"type": "U4"`))
-    expect run_command("decode request.json - --csv --run 31", input: log)
+    expect decode(log, "--csv --run 31")
       == CommandResult { stdout: csv_heading + "31,1,1,2,3\n31,2,1,2,3\n" }
-    expect run_command("decode request.json - --csv --run 0x1F", input: log).stdout == csv_heading
+    expect decode(log, "--csv --run 0x1F").stdout == csv_heading
   })
 }
 
@@ -771,29 +779,29 @@ test "a name that no run has gets a warning, and no output but the headings" wit
   nothing = CommandResult { exit_code: 1, stderr: "warning: no run is named \"{name}\"\n" }
   with_tool(() => {
     expect check_run(name, three_runs()) == nothing
-    expect run_command("decode request.json - --run {name}", input: three_runs()) == nothing
-    expect run_command("decode request.json - --csv --run {name}", input: three_runs())
+    expect decode(three_runs(), "--run {name}") == nothing
+    expect decode(three_runs(), "--csv --run {name}")
       == CommandResult { ..nothing, stdout: csv_heading }
   })
 }
 
 test "--run keeps notes, errors and the warnings about a missing reply" with scenarios {
-  error = "error: stopped at line 14: this reply's request isn't in the conversation\n"
+  error = "error: stopped at line 10: this reply's request isn't in the conversation\n"
   with_tool(() => {
     expect check_run("AR-2", three_runs() + enable(false, "500")) == CommandResult {
       exit_code: 1,
       stdout: "AR-2: PASS (AR2)\n",
-      stderr: "warning: the S2F37 on line 14 has no reply, so it isn't counted as accepted\n",
+      stderr: "warning: the S2F37 on line 10 has no reply, so it isn't counted as accepted\n",
     }
 
     expect check_run("AR-2", three_runs() + answered(define("11:"), 1)) == CommandResult {
       stdout: "AR-2: PASS (AR2)\n",
-      stderr: "note: the S2F33 on line 14 was refused: not enough space (code 1)\n",
+      stderr: "note: the S2F33 on line 10 was refused: not enough space (code 1)\n",
     }
 
     expect check_run("AR-2", three_runs() + "S2F34 <B 0>.") == CommandResult {
       exit_code: 2,
-      stdout: "AR-2: HOLD (AR2)\n  line 14: reading stopped\n",
+      stdout: "AR-2: HOLD (AR2)\n  line 10: reading stopped\n",
       stderr: error,
     }
 
@@ -812,10 +820,10 @@ test "an event with no known run is a warning for the runs around it, and else a
     measured("AR-1", 2, "250.0 0.002 33.0"),
     good_run("AR-4"),
   ])
-  warning = "warning: line 10: the event was left out: its run isn't known\n"
+  warning = "warning: line 6: the event was left out: its run isn't known\n"
   with_tool(() => {
     for name in ["AR-2", "AR-3"] {
-      stdout = "{name}: HOLD (AR2)\n  line 10: data left out\n"
+      stdout = "{name}: HOLD (AR2)\n  line 6: data left out\n"
       expect check_run(name, log) == CommandResult { exit_code: 1, stdout, stderr: warning }
     }
 
@@ -823,7 +831,7 @@ test "an event with no known run is a warning for the runs around it, and else a
       == CommandResult { exit_code: 1, stdout: "AR-1: PASS (AR2)\n", stderr: warning }
     expect check_run("AR-4", log) == CommandResult {
       stdout: "AR-4: PASS (AR2)\n",
-      stderr: "note: events with no known run were left out elsewhere, the last on line 10\n",
+      stderr: "note: events with no known run were left out elsewhere, the last on line 6\n",
     }
   })
 }
@@ -846,21 +854,22 @@ test "the help describes --run" with scenarios {
   with_tool(() => { expect run_command(arguments).stdout.contains("--run NAME") })
 }
 
-// Thickness has moved from event 500, a layer's start, to 501, its end. Both still send it.
+// Thickness has moved from event 500, a layer's start, to 501, its end.
+const thickness_moved: List<Wish> = [
+  Wish { report: 10, quantities: [:run, :layer], events: [500, 501] },
+  Wish { report: 11, quantities: [:thickness], events: [501] },
+  Wish { report: 12, quantities: [:temperature, :pressure], events: [500] },
+]
+
+// Report 11 is still linked to event 500, so both events send the thickness.
 fn expect_after_move(events: [Text], expected: CommandResult) {
-  moved = example_request
-    .replace(`"layer"], "events": [500]`, `"layer"], "events": [500, 501]`)
-    .replace(
-      `["temperature", "pressure", "thickness"]`,
-      `["thickness"], "events": [501] }, { "id": 12, "variables": ["temperature", "pressure"]`,
-    )
   log = accepted([
     define("10: 1001 1002, 11: 2003, 12: 2001 2002"),
     link("500: 10 11 12, 501: 10 11"),
   ]) + events.join("")
   with_tool(() => {
-    write_file("request.json", moved)
-    expect run_command("check request.json recipes.json -", input: log) == expected
+    write_request(thickness_moved)
+    expect check(log) == expected
   })
 }
 
@@ -893,23 +902,19 @@ test "a value that wasn't asked of its event can't stand in for a missing one" w
 }
 
 // The run is alone in report 10, so it's still known when report 11 is left out with the layer.
-fn with_run_apart(scene: fn()) {
-  apart = example_request.replace(`, "layer"]`, "]").replace(`["temp`, `["layer", "temp`)
-  with_tool(() => {
-    write_file("request.json", apart)
-    scene()
-  })
-}
+const run_apart: List<Wish> = [
+  Wish { report: 10, quantities: [:run], events: [500] },
+  Wish { report: 11, quantities: [:layer, :temperature, :pressure, :thickness], events: [500] },
+]
 
-// Each event is given as its run and its layer, from line 7. Layer 3 has a pressure that isn't an
-// F4.
+// Each event is given as its run and its layer, from line 3. Layer 3's pressure isn't an F4.
 fn run_apart_log(events: [(Text, Int)]) -> Text {
-  log = log_of(events.map(((run, layer)) => {
+  sent = events.map(((run, layer)) => {
     values = ["<F4 0.002> <F4 14>", "<F4 0.002> <F4 33>", "<A 'OVER'> <F4 99>"][layer - 1]
     event(500, [(10, "<A '{run}'>"), (11, "<U2 {layer}> <F4 250> {values}")])
-  }))
+  })
 
-  log.replace(define("10: 1001 1002, {new_report}"), define("10: 1001, 11: 1002 2001 2002 2003"))
+  accepted([define("10: 1001, 11: 1002 2001 2002 2003"), link("500: 10 11")]) + sent.join("")
 }
 
 fn lost_layer_warnings(line: Int) -> Text {
@@ -922,11 +927,12 @@ fn lost_layer_warnings(line: Int) -> Text {
 
 test "an event whose layer is lost holds the run that it names, and no other" with scenarios {
   log = run_apart_log([("AR-1", 1), ("AR-1", 2), ("AR-2", 1), ("AR-1", 3), ("AR-2", 2)])
-  with_run_apart(() => {
-    expect run_command("check request.json recipes.json -", input: log) == CommandResult {
+  with_tool(() => {
+    write_request(run_apart)
+    expect check(log) == CommandResult {
       exit_code: 1,
-      stdout: "AR-1: HOLD (AR2)\n  line 10: data left out\nAR-2: PASS (AR2)\n",
-      stderr: lost_layer_warnings(10),
+      stdout: "AR-1: HOLD (AR2)\n  line 6: data left out\nAR-2: PASS (AR2)\n",
+      stderr: lost_layer_warnings(6),
     }
 
     expect check_run("AR-2", log) == CommandResult { stdout: "AR-2: PASS (AR2)\n" }
@@ -936,11 +942,12 @@ test "an event whose layer is lost holds the run that it names, and no other" wi
 test "an event whose layer is lost holds its run, even if that run's table starts later"
     with scenarios {
   log = run_apart_log([("AR-2", 1), ("AR-1", 3), ("AR-2", 2), ("AR-1", 1), ("AR-1", 2)])
-  with_run_apart(() => {
+  with_tool(() => {
+    write_request(run_apart)
     expect check_run("AR-1", log) == CommandResult {
       exit_code: 1,
-      stdout: "AR-1: HOLD (AR2)\n  line 8: data left out\n",
-      stderr: lost_layer_warnings(8),
+      stdout: "AR-1: HOLD (AR2)\n  line 4: data left out\n",
+      stderr: lost_layer_warnings(4),
     }
   })
 }
@@ -957,13 +964,13 @@ test "a reordering with no reply holds a run, and a refused one doesn't" with sc
     measured("AR-2", 2, "250 0.002 33"),
   ])
   with_tool(() => {
-    checked = run_command("check request.json recipes.json -", input: log)
-    expect checked.stdout == "AR-1: PASS (AR2)\nAR-2: HOLD (AR2)\n  line 13: definition in doubt\n"
+    checked = check(log)
+    expect checked.stdout == "AR-1: PASS (AR2)\nAR-2: HOLD (AR2)\n  line 9: definition in doubt\n"
     expect checked.exit_code == 1
     expect checked.stderr.lines() == [
-      "note: the S2F33 on line 7 was refused: a report is already defined (code 3)",
-      "warning: the S2F33 on line 12 has no reply, so it isn't counted as accepted",
-      "warning: line 13: report 11 may have been redefined",
+      "note: the S2F33 on line 3 was refused: a report is already defined (code 3)",
+      "warning: the S2F33 on line 8 has no reply, so it isn't counted as accepted",
+      "warning: line 9: report 11 may have been redefined",
     ]
   })
 }
@@ -978,8 +985,8 @@ test "a reordering that's accepted after an event holds that event's run" with s
   with_tool(() => {
     expect check_run("AR-1", log) == CommandResult {
       exit_code: 1,
-      stdout: "AR-1: HOLD (AR2)\n  line 8: definition in doubt\n",
-      stderr: "warning: line 8: report 11 may have been redefined\n",
+      stdout: "AR-1: HOLD (AR2)\n  line 4: definition in doubt\n",
+      stderr: "warning: line 4: report 11 may have been redefined\n",
     }
   })
 }
@@ -992,10 +999,10 @@ test "a doubt comes after its own line's left-out data, and before a later line'
   ]
   printed = [
     "AR-1: HOLD (AR2)",
-    "  line 8: data left out",
-    "  line 8: definition in doubt",
-    "  line 9: data left out",
-    "  line 9: reading stopped",
+    "  line 4: data left out",
+    "  line 4: definition in doubt",
+    "  line 5: data left out",
+    "  line 5: reading stopped",
   ]
   with_tool(() => expect_verdicts(log, 2, printed))
 }
@@ -1019,10 +1026,10 @@ test "an annotated event is left out with a warning, unless it's outside the req
     annotated(500, "AR-2"),
   ])
   with_tool(() => {
-    expect run_command("check request.json recipes.json -", input: log) == CommandResult {
+    expect check(log) == CommandResult {
       exit_code: 1,
-      stdout: "AR-1: PASS (AR2)\nAR-2: HOLD (AR2)\n  line 13: data left out\n",
-      stderr: "warning: line 13: the event was left out: an S6F13's reports aren't read\n",
+      stdout: "AR-1: PASS (AR2)\nAR-2: HOLD (AR2)\n  line 9: data left out\n",
+      stderr: "warning: line 9: the event was left out: an S6F13's reports aren't read\n",
     }
   })
 }
@@ -1039,7 +1046,7 @@ test "just an S6F11 or an S6F13 can keep a run from passing, unless it's outside
     } else if function == 11 and id.contains("500") {
       expect_verdicts(log, 4, ["AR-1: FAIL (AR2)", "  layer 3: not in the recipe"])
     } else {
-      expect_verdicts(log, 1, ["AR-1: HOLD (AR2)", "  line 9: data left out"])
+      expect_verdicts(log, 1, ["AR-1: HOLD (AR2)", "  line 5: data left out"])
     }
   })
 }
@@ -1161,8 +1168,7 @@ test "two events fill in one row, in any order, and layers are sorted as numbers
   stderr = "warning: run A, layer 1 has no temperature or pressure\n"
   with_tool(() => {
     write_request(split_row)
-    expect run_command("decode request.json -", input: log)
-      == CommandResult { exit_code: 1, stdout, stderr }
+    expect decode(log) == CommandResult { exit_code: 1, stdout, stderr }
   })
 }
 
@@ -1193,13 +1199,13 @@ test "each event with no known run gets its own warning, but a note names only t
     good_run("AR-4"),
   ])
   warnings =
-    [10, 11].map(line => "warning: line {line}: the event was left out: its run isn't known\n")
+    [6, 7].map(line => "warning: line {line}: the event was left out: its run isn't known\n")
   with_tool(() => {
     expect check_run("AR-1", log)
       == CommandResult { exit_code: 1, stdout: "AR-1: PASS (AR2)\n", stderr: warnings.join("") }
     expect check_run("AR-4", log) == CommandResult {
       stdout: "AR-4: PASS (AR2)\n",
-      stderr: "note: events with no known run were left out elsewhere, the last on line 11\n",
+      stderr: "note: events with no known run were left out elsewhere, the last on line 7\n",
     }
   })
 }
@@ -1214,19 +1220,19 @@ test "an abort removes only its own doubt, and the other is told after an error"
     "S2F34 #9 <B 0> .\n",
   ])
   with_tool(() => {
-    checked = run_command("check request.json recipes.json -", input: log)
+    checked = check(log)
     expect checked.exit_code == 2
     expect checked.stdout.lines() == [
       "AR-1: HOLD (AR2)",
-      "  line 10: data left out",
-      "  line 10: definition in doubt",
-      "  line 12: reading stopped",
+      "  line 6: data left out",
+      "  line 6: definition in doubt",
+      "  line 8: reading stopped",
     ]
     expect checked.stderr.lines() == [
-      "warning: line 10: a report was left out: report 99 has no accepted definition",
-      "note: the S2F33 on line 7 was refused: the transaction was aborted",
-      "error: stopped at line 12: this reply's request isn't in the conversation",
-      "warning: line 10: report 11 may have been redefined",
+      "warning: line 6: a report was left out: report 99 has no accepted definition",
+      "note: the S2F33 on line 3 was refused: the transaction was aborted",
+      "error: stopped at line 8: this reply's request isn't in the conversation",
+      "warning: line 6: report 11 may have been redefined",
     ]
   })
 }

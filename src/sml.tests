@@ -1,4 +1,4 @@
-import ./helpers { message }
+import ./helpers { message, messages }
 
 fn item(text: Str) -> Item? { message("S1F1 {text} .").body }
 
@@ -83,12 +83,6 @@ table Gap    | text: Str {
   line       | "// > ' /* S1F1 .\n"
   line_cr    | "// 5° >\r"
   line_cr_lf | "//\r\n"
-}
-
-fn messages(text: Str) -> List<Message> {
-  var reader = Reader.new(text), found = List<Message>()
-  while reader.next() is some(next) { found.push(next) }
-  found
 }
 
 test "any gaps and comments may come between any two tokens" (
