@@ -1,6 +1,14 @@
 // These tests run the real main on a simulated machine.
 import server/scenarios { CommandResult, run_command, start_command, write_file }
 import ./drawn_requests { Wish }
+import ./end_to_end/logs {
+  accepted, answered, good_run, layer_event, log_of, measured, new_report, remote_command,
+  reversed_report, subscription,
+}
+import ./end_to_end/tool {
+  check, check_run, csv_heading, decode, decode_csv, expect_verdicts, plan, split_row,
+  write_request,
+}
 import ./helpers { define, enable, event, example_recipes, example_request, link }
 
 const before: Str = embed "../examples/before.sml"
@@ -18,13 +26,6 @@ fn with_tool(scene: fn()) {
     ],
     scene,
   )
-}
-
-// Replaces the example request with one for the same variables, in these reports.
-fn write_request(wishes: [Wish], id_types: Str = "\{}") {
-  (variables, _) = example_request.cut_text(`"reports"`)
-  reports = wishes.map(wish => wish.json()).join(", ")
-  write_file("request.json", "{variables}\"reports\": [{reports}], \"id_types\": {id_types}}")
 }
 
 test "plan replaces the one report that differs" with scenarios {
@@ -62,13 +63,6 @@ test "plan says what becomes of other people's events" with scenarios {
   })
 }
 
-fn answered(sent: Str, code: Int) -> Text {
-  "{sent.trim()} S2F{helpers.message(sent).function + 1} <B {code}> .\n"
-}
-
-// A conversation in which the chamber accepts all of these, with a line for each.
-fn accepted(requests: [Text]) -> Text { requests.map(sent => answered(sent, 0)).join("") }
-
 fn expect_plan(log: Str, steps: [Text], notes: [Text]) {
   planned = plan(log)
   expect helpers.messages(planned.stdout).map(helpers.change)
@@ -76,8 +70,6 @@ fn expect_plan(log: Str, steps: [Text], notes: [Text]) {
   expect planned.stderr == notes.map(note => "note: {note}\n").join("")
   expect planned.exit_code == 0
 }
-
-const new_report = "11: 2001 2002 2003"
 
 // Event 500 also sent someone else's report 77, and a plan has got as far as deleting report 11.
 fn cut_short() -> Text {
@@ -289,25 +281,6 @@ test "decode prints a table for each run, and says what's missing from it" with 
   })
 }
 
-const csv_heading = "run,layer,temperature (C),pressure (Pa),thickness (nm)\n"
-
-fn plan(log: Str) -> CommandResult { run_command("plan request.json -", input: log) }
-
-fn decode(log: Str, options: Str = "") -> CommandResult {
-  run_command("decode request.json - {options}", input: log)
-}
-
-fn decode_csv(log: Str) -> CommandResult { decode(log, "--csv") }
-
-// The chamber accepts the example request's reports and links, on lines 1 and 2.
-fn subscription() -> Text {
-  accepted([define("10: 1001 1002, {new_report}"), link("500: 10 11")])
-}
-
-fn layer_event(run: Str, layer: Int, values: Str = "<F4 1> <F4 2> <F4 3>") -> Text {
-  event(500, [(10, "<A '{run}'> <U2 {layer}>"), (11, values)])
-}
-
 test "repeats and other traffic are harmless, and a run's name can't be a formula" with scenarios {
   log = subscription() + layer_event("=A1", 1).repeat(2) + event(600, [(99, "<J>")]) + "S1F1 W."
   with_tool(() => {
@@ -427,8 +400,6 @@ test "nothing is decoded once the definitions are unclear" with scenarios {
   })
 }
 
-fn remote_command(number: Str = "") -> Text { "S2F41 W {number} <L <A 'START'> <L>> .\n" }
-
 test "an abort that could be a remote command's stops the reading" with scenarios {
   log = define("10: 1001 1002, {new_report}")
     + remote_command()
@@ -546,28 +517,6 @@ test "decode matches a model that only remembers the last accepted layout" (
     expect decoded.stdout == expected
     expect decoded.exit_code == if is_clean { 0 } else { 1 }
   })
-}
-
-// The subscription, and then these lines.
-fn log_of(lines: [Text]) -> Text { subscription() + lines.join("") }
-
-// Checks a conversation with these lines. The remarks have to be decode's.
-fn expect_verdicts(lines: [Text], exit_code: u8, printed: [Str]) {
-  log = log_of(lines)
-  expect check(log) == CommandResult {
-    exit_code,
-    stdout: printed.map(line => "{line}\n").join(""),
-    stderr: decode_csv(log).stderr,
-  }
-}
-
-// An event with a layer's temperature, pressure and thickness.
-fn measured(run: Str, layer: Int, values: Str) -> Text {
-  layer_event(run, layer, values.words().map(word => "<F4 {word}>").join(" "))
-}
-
-fn good_run(run: Str) -> Text {
-  measured(run, 1, "250.0 0.002 14.0") + measured(run, 2, "250.0 0.002 33.0")
 }
 
 test "runs pass by the recipe with the longest prefix, even at their limits" with scenarios {
@@ -716,12 +665,6 @@ fn three_runs() -> Text {
     measured("AR-2", 2, "250.1 0.0023 32.8"),
   ])
 }
-
-fn check(log: Str, options: Str = "") -> CommandResult {
-  run_command("check request.json recipes.json - {options}", input: log)
-}
-
-fn check_run(name: Str, log: Str) -> CommandResult { check(log, "--run {name}") }
 
 test "check --run gives one run's verdict, warnings and exit code" with scenarios {
   with_tool(() => {
@@ -952,8 +895,6 @@ test "an event whose layer is lost holds its run, even if that run's table start
   })
 }
 
-const reversed_report = "11: 2003 2002 2001"
-
 test "a reordering with no reply holds a run, and a refused one doesn't" with scenarios {
   log = log_of([
     define(reversed_report, "#4"),
@@ -1069,13 +1010,6 @@ test "a BOOLEAN's column shows true or false, however it was written" with scena
     expect decode_csv(log).stdout == csv_heading + "R,1,false,2,3\nR,2,true,2,3\nR,3,,,\n"
   })
 }
-
-// Events 500 and 501 each give a part of a layer's row.
-const split_row: List<Wish> = [
-  Wish { report: 10, quantities: [:run, :layer], events: [500, 501] },
-  Wish { report: 11, quantities: [:temperature, :pressure], events: [500] },
-  Wish { report: 12, quantities: [:thickness], events: [501] },
-]
 
 test "a plan for two events writes each id in its own type" with scenarios {
   stdout = """
