@@ -56,9 +56,12 @@ type Response = accepts | refuses | aborts | waits
 // What may be wrong with one report. A :stray one is sent whether or not the event has it.
 type Fault = missing | stray | short | long | mistyped | too_large | contradicted | laid_out(Layout)
 
-type LayerNumber = Int where 9 <= it <= 10  // As text, these would sort the other way.
+// A conversation has two layers, and each test says what their numbers are.
+type Layer = lower | upper
+data LayerNumbers { lower: Int, upper: Int }
+
 type RunName = south | north
-data Occasion { event: EventNumber, run: RunName, layer: LayerNumber, has_drifted: Bool }
+data Occasion { event: EventNumber, run: RunName, layer: Layer, has_drifted: Bool }
 
 type Happening =
   | accepted(Order)
@@ -72,7 +75,7 @@ type Happening =
 data Field { tag: Text, word: Text, is_in_range: Bool = true }
 data ModelRow { run: Text, layer: Text, cells: List<Text> }  // A missing value is "".
 
-data ModelEvent { line: Int, run: Text?, has_layer: Bool, is_partial: Bool }
+data ModelEvent { line: Int, run: Text?, has_layer: Bool }
 
 // The run of each event that went into a table.
 fn placed_runs(events: [ModelEvent]) -> List<Text> {
@@ -83,11 +86,13 @@ fn placed_runs(events: [ModelEvent]) -> List<Text> {
 data ModelDoubt { line: Int, report: ReportNumber, raised_by: Int }
 
 data Model {
+  numbers: LayerNumbers,
   lines: List<Text> = [],
   accepted: List<Order> = [],
   waiting: List<(Int, Order)> = [],  // A request's line is its transaction number too.
   rows: List<ModelRow> = [],
   events: List<ModelEvent> = [],
+  left_out: Set<Int> = Set(),  // The lines of the events that are left out, in whole or in part.
   doubts: List<ModelDoubt> = [],
   remarks: List<Text> = [],
 }
@@ -155,11 +160,12 @@ fn Layout.quantities(self) -> List<Quantity?> {
 }
 
 // A measurement starts with its variable's id, so one in the wrong column would show.
-fn Occasion.fields(self, layout: Layout) -> List<Field> {
+fn Occasion.fields(self, layout: Layout, numbers: LayerNumbers) -> List<Field> {
+  layer = if @layer == :lower { numbers.lower } else { numbers.upper }
   layout.quantities().map(held => match held {
     none => Field { tag: "B", word: "1 2" }
     some(:run) => Field { tag: "A", word: "'{@run}'" }
-    some(:layer) => Field { tag: "U2", word: "{@layer}" }
+    some(:layer) => Field { tag: "U2", word: "{layer}" }
     some(quantity) => Field { tag: "F4", word: "{quantity.id}.{if @has_drifted { 5 } else { 0 }}" }
   })
 }
@@ -172,7 +178,7 @@ fn Model.copies(
   fault: Fault?,
 ) -> List<List<Field>> {
   layout = @latest_layout(report)
-  var fields = occasion.fields(layout)
+  var fields = occasion.fields(layout, @numbers)
   last = fields.size - 1
   match fault {
     // The chamber goes on sending a report that was unlinked or deleted.
@@ -187,9 +193,12 @@ fn Model.copies(
       fields[last] = Field { tag: fields[last].tag, word, is_in_range: false }
     }
     some(:contradicted) => {
-      return [fields, Occasion { ..occasion, layer: 9, has_drifted: true }.fields(layout)]
+      return [
+        fields,
+        Occasion { ..occasion, layer: :lower, has_drifted: true }.fields(layout, @numbers),
+      ]
     }
-    some(:laid_out(other)) => fields = occasion.fields(other)
+    some(:laid_out(other)) => fields = occasion.fields(other, @numbers)
   }
 
   [fields]
@@ -217,6 +226,11 @@ fn Model.readings(
 
 fn Model.warn(edit self, text: Str) { @remarks.push("warning: line {@lines.size}: {text}") }
 
+fn Model.leave_out(edit self, what: Str) {
+  @left_out.add(@lines.size)
+  @warn("{what} was left out")
+}
+
 fn Model.send_event(edit self, occasion: Occasion, faulty: ReportNumber?, fault: Fault?) {
   var sent = List<(ReportNumber, List<Field>)>(), written = List<(Int, Text)>()
   for report in 10..=12 {
@@ -233,20 +247,17 @@ fn Model.send_event(edit self, occasion: Occasion, faulty: ReportNumber?, fault:
   for (report, fields) in sent {
     match @readings(occasion.event, report, fields) {
       some(usable) => readings.extend(usable)
-      none => @warn("a report was left out")
+      none => @leave_out("a report")
     }
   }
 
   (run, layer) = (@agreed(readings, :run), @agreed(readings, :layer))
   @record(ModelRow { run, layer, cells: columns.map(column => @agreed(readings, column)) })
 
-  line = @lines.size
-  is_partial = @remarks.any(text => text.contains("line {line}:") and text.ends_with("left out"))
   @events.push(ModelEvent {
-    line,
+    line: @lines.size,
     run: if run == "" { none } else { run },
     has_layer: layer != "",
-    is_partial,
   })
 
   if run == "" or layer == "" { return }
@@ -256,11 +267,11 @@ fn Model.send_event(edit self, occasion: Occasion, faulty: ReportNumber?, fault:
 }
 
 fn Model.send_annotated(edit self, event: EventNumber) {
-  identity: Text = "<L <U4 1001> <A 'south'>> <L <U4 1002> <U2 9>>"
+  identity: Text = "<L <U4 1001> <A 'south'>> <L <U4 1002> <U2 {@numbers.lower}>>"
   @lines.push(helpers.event(event, [(10, identity)]).trim().replace("S6F11", "S6F13"))
   if event == 502 { return }
-  @warn("the event was left out")
-  @events.push(ModelEvent { line: @lines.size, run: none, has_layer: false, is_partial: true })
+  @leave_out("the event")
+  @events.push(ModelEvent { line: @lines.size, run: none, has_layer: false })
 }
 
 fn Model.raise_doubts(edit self, report: ReportNumber) {
@@ -276,12 +287,12 @@ fn Model.raise_doubts(edit self, report: ReportNumber) {
 fn Model.agreed(edit self, readings: [(Quantity, Text)], quantity: Quantity) -> Text {
   var words = readings.filter(reading => reading.0 == quantity).map(reading => copy reading.1)
   words.dedup()
-  for _ in 1..words.size { @warn("{quantity} was left out") }
+  for _ in 1..words.size { @leave_out("{quantity}") }
   if words is [word] { word } else { "" }
 }
 
 fn Model.record(edit self, new: ModelRow) {
-  if new.run == "" or new.layer == "" { return @warn("the event was left out") }
+  if new.run == "" or new.layer == "" { return @leave_out("the event") }
   at = @rows.find_last_where(row => row.run == new.run and row.layer == new.layer)
     else return @rows.push(new)
   merged = List.filled_by(3, column => {
@@ -296,8 +307,8 @@ fn Model.record(edit self, new: ModelRow) {
   }
 }
 
-fn modeled(happenings: [Happening]) -> Model {
-  var model = Model {}
+fn modeled(happenings: [Happening], numbers: LayerNumbers) -> Model {
+  var model = Model { numbers }
   for happening in [Happening.resubscription] + happenings {
     match happening {
       :accepted(order) => model.ask(order, :accepts)
@@ -324,7 +335,7 @@ fn modeled(happenings: [Happening]) -> Model {
   }
 
   runs = model.rows.map(row => copy row.run)
-  model.rows.sort_by(row => (row.run != runs[0], row.layer == "10"))
+  model.rows.sort_by(row => (row.run != runs[0], row.layer == "{numbers.upper}"))
   for row in model.rows {
     missing = [0, 1, 2].filter(at => row.cells[at] == "").map(at => columns[at].name).join(" or ")
     if missing != "" {
@@ -395,7 +406,8 @@ fn without_reason(remark: Remark) -> Text {
 }
 
 fn expect_as_modeled(happenings: [Happening]) {
-  model = modeled(happenings)
+  // As text, these layers would sort the other way.
+  model = modeled(happenings, LayerNumbers { lower: 9, upper: 10 })
   for only in selections { expect_decoded(model.selected(only), only) }
 }
 
@@ -420,7 +432,7 @@ test "decoding matches the model, whatever is defined, linked and reported" (
 }
 
 test "decoding matches the model for each fault in each report, after each kind of order" {
-  first = Occasion { event: 500, run: :south, layer: 10, has_drifted: false }
+  first = Occasion { event: 500, run: :south, layer: :upper, has_drifted: false }
   second = Occasion { ..first, event: 501 }
   orders: List<Order> = [
     :define(11, :whole),
@@ -457,12 +469,12 @@ test "decoding matches the model for each fault in each report, after each kind 
 
 test "both commands match the model for each order of events, with or without a run or a layer" {
   set_time_limit(120s)
-  south = Occasion { event: 500, run: :south, layer: 9, has_drifted: false }
+  south = Occasion { event: 500, run: :south, layer: :lower, has_drifted: false }
   kinds: List<Happening> = [
     :event(south),
     :event(Occasion { ..south, run: :north }),
     :faulty_event(south, 10, :missing),
-    :faulty_event(Occasion { ..south, layer: 10 }, 10, :contradicted),
+    :faulty_event(Occasion { ..south, layer: :upper }, 10, :contradicted),
   ]
   happenings = List.filled_by(5, _ => kinds[each(0..4)])
   expect_as_modeled(happenings)
@@ -535,14 +547,14 @@ fn ModelRecipe.faults(self, layer: Int, rows: [ModelRow]) -> List<Text> {
 fn Model.findings(self, run: Str, recipe: ModelRecipe) -> List<Text> {
   var findings = List<Text>()
   for layer in 1..=3 {
-    rows = @rows.filter(row => row.run == run and row.layer == "{layer + 8}")
+    rows = @rows.filter(row => row.run == run and row.layer == "{layer}")
     for fault in recipe.faults(layer, rows) { findings.push_unique("  layer {layer}: {fault}") }
   }
 
   for at, event in @events {
     is_near = placed_runs(@events[..at]).last() == run or placed_runs(@events[at..]).first() == run
     counts = event.run == run or (event.run is none and is_near)
-    if event.is_partial and counts { findings.push("  line {event.line}: data left out") }
+    if @left_out.has(event.line) and counts { findings.push("  line {event.line}: data left out") }
     if event.run == run and @doubts.any(doubt => doubt.line == event.line) {
       findings.push("  line {event.line}: definition in doubt")
     }
@@ -552,7 +564,8 @@ fn Model.findings(self, run: Str, recipe: ModelRecipe) -> List<Text> {
 }
 
 fn expect_checked_as_modeled(happenings: [Happening], recipe: ModelRecipe, is_broken: Bool) {
-  model = modeled(happenings)
+  // A recipe's layers count from 1, so these can make a complete run.
+  model = modeled(happenings, LayerNumbers { lower: 1, upper: 2 })
   for only in selections {
     expect_checked(model.selected(only), recipe, is_broken, only)
   }
@@ -577,8 +590,7 @@ fn expect_checked(model: Model, recipe: ModelRecipe, is_broken: Bool, only: Text
     expected.append(["{run}: {verdict} (X)"] + findings)
   }
 
-  // The model's layers 9 and 10 become 1 and 2, so that a run can be complete.
-  var log = model.lines.join("\n").replace("<U2 9>", "<U2 1>").replace("<U2 10>", "<U2 2>")
+  var log = model.lines.join("\n")
   if is_broken { log += "\n?" }
   outcome = write_verdicts(wanted, recipes.parse(recipe.json(), wanted.measurements()), log, only)
   expect outcome.output == expected.map(line => "{line}\n").join("")
@@ -595,7 +607,7 @@ fn expect_checked(model: Model, recipe: ModelRecipe, is_broken: Bool, only: Text
 fn complete_runs() -> List<Happening> {
   var happenings = List<Happening>()
   for run in RunName.all {
-    for layer in 9..=10 {
+    for layer in Layer.all {
       for event in 500..=501 {
         happenings.push(:event(Occasion { event, run, layer, has_drifted: false }))
       }
@@ -625,7 +637,7 @@ test "checking matches the model, whatever comes around runs that would pass" (
 
 test "both commands match the model, whatever becomes of two S2F33s that wait amid events" {
   set_time_limit(120s)
-  south = Occasion { event: 500, run: :south, layer: 9, has_drifted: false }
+  south = Occasion { event: 500, run: :south, layer: :lower, has_drifted: false }
   north = Occasion { ..south, run: :north }
   happenings: List<Happening> = [
     :event(north),
@@ -633,7 +645,7 @@ test "both commands match the model, whatever becomes of two S2F33s that wait am
     :event(south),
     :asked(:define(each(10, 11), each(Layout.all)), :waits),
     :faulty_event(south, 11, each(:missing, :short, :contradicted)),
-    :faulty_event(Occasion { ..south, layer: 10 }, 10, :contradicted),
+    :faulty_event(Occasion { ..south, layer: :upper }, 10, :contradicted),
     :late_response(each(Response.all), is_oldest: each(true, false)),
     :event(north),
     :late_response(each(Response.all), is_oldest: true),
@@ -650,7 +662,7 @@ test "a written plan has the proved steps, and once it's accepted each event dec
   past: List<Order>,
 ) {
   wanted = request_for(drawn)
-  var model = Model {}
+  var model = Model { numbers: LayerNumbers { lower: 1, upper: 2 } }
   for order in past { model.ask(order, :accepts) }
   var log = model.lines.join("\n") + "\n"
 
