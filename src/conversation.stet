@@ -1,4 +1,6 @@
 // Pairs the host's requests with the chamber's replies, and keeps the setup that was accepted.
+// doubts.stet wraps it, to work out what a waiting request means for the reports that come
+// meanwhile.
 import ./other_requests { OtherFunction, OtherRequests }
 import ./protocol { Kind, Reply }
 import ./setup { Change, Setup }
