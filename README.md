@@ -1,22 +1,175 @@
 # Coating Chamber Report Negotiator
 
-`coating` writes the SECS-II messages that subscribe to a coating chamber's measurements, decodes
-its event reports into a table of layers for each run, and checks each run against its recipe. It
-works on text files, and your host software does the sending.
+A coating chamber puts thin layers onto lenses, and can measure the temperature, pressure and
+thickness of each layer. But it only sends what it has been asked for, and it sends bare values with
+no names. `coating` is a command that helps with three jobs:
+
+1. `plan` writes the messages that ask the chamber for the measurements that you want.
+2. `decode` turns the chamber's messages into a table of layers for each coating run.
+3. `check` compares each run with its recipe, and says whether it passes, is held or fails.
+
+It works on text files and never talks to the chamber. Your host software does the sending.
+
+## A few terms
+
+- **SECS-II** is the standard for the messages between a factory's machine and its host computer.
+  Each kind of message is named by a stream and a function, such as S2F33.
+- **SML** is the text form of those messages.
+- A **report** is a numbered list of variables. You define it once with an S2F33, and from then on
+  the chamber sends just its number and its values.
+- An **event** is something that happens in the chamber, such as the end of a layer. Once you enable
+  it with an S2F37, the chamber sends an S6F11 each time that it happens.
+- A **link** tells the chamber which reports to send with an event. You make one with an S2F35.
+- The **request** is your JSON file of the variables, reports and events that you want. A message
+  that waits for a reply is called a request too.
+- The **conversation** is your SML log of both sides' messages, in order.
+
+## Getting started
+
+Build the program in this folder. The examples below then run as they're shown.
 
     stet release -o out/coating
 
-## Subscribing
+### Plan the subscription
+
+The [example request](examples/request.json) wants the run and the layer in report 10, and the
+temperature, pressure and thickness in report 11, both sent with event 500. In the
+[conversation so far](examples/before.sml), the chamber accepted a report 11 with no thickness.
 
     out/coating plan examples/request.json examples/before.sml
 
-This compares the request with the definitions that the chamber accepted in the conversation so far.
-It prints [the steps that are needed](examples/plan.sml): disable, unlink, delete, define, link and
-enable. For a chamber with no reports yet, leave out the conversation.
+This prints [six messages](examples/plan.sml), which disable and unlink the event, delete report 11
+and define it again, and then link and enable the event. Report 10 already matches, so it's left
+alone. The first message is:
+
+```text
+// Step 1 of 6: Disable events
+S2F37 W #4
+<L [2]
+  <BOOLEAN false>
+  <L [1] <U4 500>>>
+.
+```
 
 Send the messages one at a time, and add each to the conversation with its reply. If one is refused,
-stop, mend the cause and plan again, which goes on from what was accepted. If the chamber says that
-a report is already defined, the conversation lacks its definition: add that, or choose another id.
+stop, mend the cause and plan again, which goes on from what was accepted. For a chamber with no
+reports yet, leave out the conversation.
+
+### Decode the layers
+
+The [whole example conversation](examples/conversation.sml) has one run from before that change, and
+one from after it.
+
+    out/coating decode examples/request.json examples/conversation.sml
+
+```text
+note: the S2F33 on line 27 was refused: not enough space (code 1)
+warning: line 41: a report was left out: expected one F4 for pressure in report 11, but got 1 A value
+warning: run AR-0412, layer 1 has no thickness
+warning: run AR-0413, layer 2 has no temperature or pressure or thickness
+Run AR-0412
+layer  temperature (C)  pressure (Pa)  thickness (nm)
+    1            249.8         0.0021               -
+
+Run AR-0413
+layer  temperature (C)  pressure (Pa)  thickness (nm)
+    1            250.1         0.0020            14.2
+    2                -              -               -
+    3            250.9         0.0023           118.6
+```
+
+Each value gets its name from the definition that the chamber had accepted by then, so the first run
+has no thickness. In the second run's layer 2, the pressure gauge sent text. That report is left out
+with a warning, since a value of the wrong type is never forced into a column.
+
+Notes and warnings go to standard error. Add `--csv` to get one CSV table of all the runs.
+
+### Check the runs
+
+A recipe says which layers a run should have, and the limits for their values. The
+[example recipe](examples/recipes.json) has two layers, and is for runs whose names start with `AR-`.
+
+    out/coating check examples/request.json examples/recipes.json examples/conversation.sml
+
+```text
+AR-0412: HOLD (AR2)
+  layer 1: no thickness
+  layer 2: missing
+AR-0413: FAIL (AR2)
+  layer 2: no temperature
+  layer 2: no pressure
+  layer 2: no thickness
+  layer 3: not in the recipe
+  line 41: data left out
+```
+
+It also prints the same notes and warnings as `decode`. The first run is held, because some of its
+data is missing. The second fails, because it has a layer that the recipe doesn't. A run with no
+findings gets `PASS`. Add `--run AR-0412` to `decode` or `check` to see just that run.
+
+That's enough to start. The rest of this page has [the files' formats](#the-files), the rules of
+each command, [the exit codes](#exit-codes), [the limits](#limits) and
+[what's proved and what's only tested](#whats-proved-and-whats-only-tested).
+[NOTES.md](NOTES.md) has the rules that must always hold, and some finer points.
+
+## The files
+
+**The request** is JSON, as in [examples/request.json](examples/request.json).
+- `variables` gives each one's `name`, `id`, `type` and optional `unit`. The types are A, B, BOOLEAN,
+  I1 to I8, U1 to U8, F4 and F8. One has to be named `run` (text or an integer) and one `layer` (an
+  integer). The others become the columns.
+- `reports` gives each one's `id`, its `variables` in order, and the `events` that send it. Each
+  event's reports have to include the run and the layer.
+- Ids are written as U4, unless you add some of
+  `"id_types": {"data": "U1", "event": "U2", "report": "U2", "variable": "U2"}`.
+
+**The recipes** are JSON, as in [examples/recipes.json](examples/recipes.json). Each has a `name`, a
+`prefix`, its `layers` and optional `limits`.
+- A run gets the recipe with the longest prefix that its name starts with. An empty one fits every run.
+- Layers count from 1. The `limits` apply to each, but a layer's own pair replaces that variable's
+  common one.
+- A pair is the lowest and highest allowed value, with `null` for no bound. Decimals are compared as
+  written, without rounding: 1.45E+01 equals 14.5, and 14.5000001 is above it.
+- The file is refused, with exit code 2 and no output, for an unknown or missing field, no recipes, a
+  repeated prefix, no layers, a low above its high, a bound that F8 can't hold, or a limit on anything
+  but a column of an I, U or F type.
+
+**The conversation** is both sides' messages in order, as SML, as in
+[examples/conversation.sml](examples/conversation.sml). `-` reads it from standard input.
+
+    S2F37 W #3 <L [2] <BOOLEAN true> <L [1] <U4 500>>> .
+    S2F38 #3 <B 0x00> .
+
+`#3` is the transaction number (the system bytes), which pairs a reply with its request. It can be
+left off both while only one request of that kind is waiting. An abort (`S2F0`) can answer any
+kind, so see "Other requests" too. Counts in brackets are optional. The definitions come from S2F33
+to S2F38, and the measurements from S6F11. Other messages outside stream 2 are skipped, apart from
+S6F13 (see "Limits").
+
+A BOOLEAN may be written as a decimal or hexadecimal integer: 0 is false, and 1 to 255 are true. Any
+other number is a wrong value. Columns show `true` or `false`.
+
+Comments are `//` or `/* */`. **Comments don't nest.** A `/*` inside a `/* */` comment is an error,
+even if it shares its star with the `*/`, and reading stops at the line where the unclosed comment
+starts. Outside such a comment, a `/*` in quotes or after `//` means nothing.
+
+A CR or an LF inside quotes is an error too. Write one by its code, as in `<A "door" 0x0D "open">`.
+
+### Other requests
+
+Any other stream 2 message with an odd function and a `W`, such as an S2F41, is a request too. It
+waits until its reply (the next function) or an S2F0 comes that has its number, or like it has none.
+- A reply or an abort that fits only such requests closes the oldest that it fits. By themselves
+  they never give a note, a warning or an error, whatever their bodies hold.
+- A plan's numbers follow that of the latest numbered S2F33, S2F35 or S2F37, or start at 1. They
+  skip the number of any stream 2 request that's waiting.
+
+## The rules of planning
+
+A plan compares the request with the definitions that the chamber accepted, and has only the steps
+that are needed, in the order disable, unlink, delete, define, link and enable. If the chamber says
+that a report is already defined, the conversation lacks its definition. Add that with its links
+(see "Limits"), or choose another id.
 
 ### After an unlink
 
@@ -42,27 +195,7 @@ An event that was enabled and then disabled by its id gets that note whatever it
 a plan for another request may have done it. So one that you turned off on purpose gets it too.
 Notes don't change the exit code.
 
-## Decoding
-
-    out/coating decode examples/request.json examples/conversation.sml
-
-```text
-note: the S2F33 on line 27 was refused: not enough space (code 1)
-warning: line 41: a report was left out: expected one F4 for pressure in report 11, but got 1 A value
-warning: run AR-0412, layer 1 has no thickness
-warning: run AR-0413, layer 2 has no temperature or pressure or thickness
-Run AR-0412
-layer  temperature (C)  pressure (Pa)  thickness (nm)
-    1            249.8         0.0021               -
-
-Run AR-0413
-layer  temperature (C)  pressure (Pa)  thickness (nm)
-    1            250.1         0.0020            14.2
-    2                -              -               -
-    3            250.9         0.0023           118.6
-```
-
-Notes and warnings go to standard error. `--csv` prints one CSV table of all the runs.
+## The rules of decoding
 
 An event fills only the columns that the request asks of that event, whichever of its usable reports
 carries them. Any other value is skipped, with no type check and no warning. So **older runs need
@@ -73,23 +206,9 @@ another order. It's still read by the accepted definition, but if its event goes
 run gets a warning, such as `line 8: report 11 may have been redefined`. A later refusal or abort of
 that S2F33 removes the doubt that it raised. Nothing else does.
 
-## Checking
+## The rules of checking
 
-    out/coating check examples/request.json examples/recipes.json examples/conversation.sml
-
-```text
-AR-0412: HOLD (AR2)
-  layer 1: no thickness
-  layer 2: missing
-AR-0413: FAIL (AR2)
-  layer 2: no temperature
-  layer 2: no pressure
-  layer 2: no thickness
-  layer 3: not in the recipe
-  line 41: data left out
-```
-
-This reads the conversation as `decode` does, with the same notes, warnings and errors, and gives
+`check` reads the conversation as `decode` does, with the same notes, warnings and errors, and gives
 each run a verdict. FAIL outranks HOLD, and no findings means PASS. A run that no recipe fits gets
 only `ZZ-1: HOLD (no recipe)`.
 
@@ -146,71 +265,41 @@ AR-0412: HOLD (AR2)
 | 3 | The output couldn't be written. |
 | 4 | A run fails its check. Codes 2 and 3 come before this one, and it comes before 1. |
 
-## The files
-
-**The request** is JSON, as in [examples/request.json](examples/request.json).
-- `variables` gives each one's `name`, `id`, `type` and optional `unit`. The types are A, B, BOOLEAN,
-  I1 to I8, U1 to U8, F4 and F8. One has to be named `run` (text or an integer) and one `layer` (an
-  integer). The others become the columns.
-- `reports` gives each one's `id`, its `variables` in order, and the `events` that send it. Each
-  event's reports have to include the run and the layer.
-- Ids are written as U4, unless you add some of
-  `"id_types": {"data": "U1", "event": "U2", "report": "U2", "variable": "U2"}`.
-
-**The recipes** are JSON, as in [examples/recipes.json](examples/recipes.json). Each has a `name`, a
-`prefix`, its `layers` and optional `limits`.
-- A run gets the recipe with the longest prefix that its name starts with. An empty one fits every run.
-- Layers count from 1. The `limits` apply to each, but a layer's own pair replaces that variable's
-  common one.
-- A pair is the lowest and highest allowed value, with `null` for no bound. Decimals are compared as
-  written, without rounding: 1.45E+01 equals 14.5, and 14.5000001 is above it.
-- The file is refused, with exit code 2 and no output, for an unknown or missing field, no recipes, a
-  repeated prefix, no layers, a low above its high, a bound that F8 can't hold, or a limit on anything
-  but a column of an I, U or F type.
-
-**The conversation** is both sides' messages in order, as SML, as in
-[examples/conversation.sml](examples/conversation.sml). `-` reads it from standard input.
-
-    S2F37 W #3 <L [2] <BOOLEAN true> <L [1] <U4 500>>> .
-    S2F38 #3 <B 0x00> .
-
-`#3` is the transaction number (the system bytes), which pairs a reply with its request. It can be
-left off both while only one request of that kind is waiting. An abort (`S2F0`) can answer any
-kind, so see "Other requests" too. Counts in brackets are optional. The definitions come from S2F33
-to S2F38, and the measurements from S6F11. Other messages outside stream 2 are skipped, apart from
-S6F13 (see "Limits").
-
-A BOOLEAN may be written as a decimal or hexadecimal integer: 0 is false, and 1 to 255 are true. Any
-other number is a wrong value. Columns show `true` or `false`.
-
-Comments are `//` or `/* */`. **Comments don't nest.** A `/*` inside a `/* */` comment is an error,
-even if it shares its star with the `*/`, and reading stops at the line where the unclosed comment
-starts. Outside such a comment, a `/*` in quotes or after `//` means nothing.
-
-A CR or an LF inside quotes is an error too. Write one by its code, as in `<A "door" 0x0D "open">`.
-
-### Other requests
-
-Any other stream 2 message with an odd function and a `W`, such as an S2F41, is a request too. It
-waits until its reply (the next function) or an S2F0 comes that has its number, or like it has none.
-- A reply or an abort that fits only such requests closes the oldest that it fits. By themselves
-  they never give a note, a warning or an error, whatever their bodies hold.
-- A plan's numbers follow that of the latest numbered S2F33, S2F35 or S2F37, or start at 1. They
-  skip the number of any stream 2 request that's waiting.
-
 ## Limits
 
+**The conversation**
 - Messages are SECS-II, written as SML. No real chamber's log has been tried.
 - The conversation has to start at a chamber with no reports and every event disabled, since it's
   the only source of the current definitions.
-- A report is read by the definitions in force where it stands in the conversation. One that the
-  chamber held back across a redefinition with the same count and types can't be told from a new
-  one.
+- Ids have to be numbers, and can't be negative.
 - The conversation can't show which request was aborted if an S2F0 fits both a waiting S2F33, S2F35
   or S2F37 and any other waiting request. Reading stops at its line, with exit code 2, and the error
   names two requests that it could answer. Give each its own number, and the S2F0 the right one.
+- An S9 error message doesn't close a request. So if you send that request again with the same
+  number, the reply could answer either one, and it stops the reading.
 - A comment ends at the first `*/`, even one in quotes or after `//`. So a stray `*/` can still
   close one that lacks its own, if no `/*` comes between.
+- If the last line is a `//` comment with no line end, text that you append becomes part of it.
+- Time grows with the square of the number of unanswered S2F33s, S2F35s and S2F37s, and at worst of
+  one report's different definitions, so tens of thousands take seconds.
+
+**Planning**
+- `plan` ignores piped input unless you give `-` as the conversation. Without that, it plans for a
+  chamber with no reports.
+- If you add a missing definition to the conversation, add its links too. Otherwise a plan may
+  delete that report with no unlink.
+- A chamber that has lost its definitions gets a full plan only once the conversation has an accepted
+  deletion of its reports.
+- An unlink of a requested event is always taken to be temporary (see "After an unlink").
+- Linking an event is taken to disable it, as the standard says. If your chamber leaves it enabled,
+  a plan may unlink it with no disable first, or wrongly note it as disabled.
+
+**Decoding and checking**
+- Two coatings under one run name are merged, so two half runs can pass as one. A name that's padded
+  with spaces is another run.
+- A report is read by the definitions in force where it stands in the conversation. One that the
+  chamber held back across a redefinition with the same count and types can't be told from a new
+  one.
 - Every requested event has to carry the run and the layer. They're never carried over from an
   earlier event, since one may have been lost.
 - An event has no known run unless its usable reports agree on one. It's then left out whole, and
@@ -218,31 +307,38 @@ waits until its reply (the next function) or an S2F0 comes that has its number, 
   table. If it was really about another run, as it may be when runs are interleaved, that run can
   still pass. With `--run`, if the event is neither beside nor between that run's events, there's
   only a note, and the exit code can be 0.
+- Events from before the subscription may have no known run, so they can hold the first run. An idle
+  event with a blank run holds both of its neighbors.
 - An annotated event (S6F13) is never decoded. Unless its event id is readable and outside the
   request, it's left out whole, with no known run, and gets the usual warning and findings.
 - Events outside the request, and other messages such as S6F16, are skipped in silence, even if they
   carry a run's values. That run can still pass.
-- Ids have to be numbers, and can't be negative.
-- An unlink of a requested event is always taken to be temporary (see "After an unlink").
-- Linking an event is taken to disable it, as the standard says. If your chamber leaves it enabled,
-  a plan may unlink it with no disable first, or wrongly note it as disabled.
 - A gap in a run's layer numbers gets no warning by itself, so a layer whose events never reached
   the conversation goes unmentioned by `decode`. `check` finds it if the recipe has it. A run with no
   usable event gets no table and no verdict. Empty text is a measurement like any other.
+
+**CSV**
 - The CSV is for programs. For a spreadsheet, import it as UTF-8, with the run as text, or it may
   garble a unit such as °C, and read the run 0012 as 12.
-- Time grows with the square of the number of unanswered S2F33s, S2F35s and S2F37s, and at worst of
-  one report's different definitions, so tens of thousands take seconds.
+- Some rows have every cell quoted, such as one with a negative number. Text can get a `'` after a
+  comma or a semicolon, so `A,-B` is written as `A,'-B`.
 
-## What's checked
+## What's proved and what's only tested
+
+A rule that's *proved* holds for every input, and the compiler checks that before each release. One
+that's *only tested* has held for the examples and generated inputs that were tried.
+
+In short, it's proved that a definition takes effect only when it's accepted, that a plan unlinks a
+report before it replaces it, that no value of the wrong count or type gets into a column, and that
+a run passes only if it follows its recipe. Each rule is proved of the part of the program that
+decides it. Reading the files, passing the results from one part to the next and printing them are
+only tested. Nothing has been tried on a real chamber.
 
 `stet prove --list-claims` lists the claims behind this.
 
 ### Proved
 
-Each rule is proved of the part of the program that decides it. Reading the files, passing the
-results from one part to the next and printing them are only tested. The *setup* is the chamber's
-reports, their links to events, and which events are enabled.
+The *setup* is the chamber's reports, their links to events, and which events are enabled.
 
 **Replies** ([conversation.stet](src/conversation.stet), [effects.stet](src/effects.stet),
 [other_requests.stet](src/other_requests.stet))
@@ -285,7 +381,7 @@ reports, their links to events, and which events are enabled.
   requested report, or if a plan that was cut short disabled it and it hasn't been enabled since.
 
 **Decoding** ([meaning.stet](src/meaning.stet), [doubts.stet](src/doubts.stet),
-[commands.stet](src/commands.stet))
+[gathering.stet](src/gathering.stet), [commands.stet](src/commands.stet))
 - Whatever the conversation's text, each measurement in a table has its column's type and is in that
   type's range. Text is ASCII, and a float is finite.
 - A BOOLEAN that's written as an integer is false for 0, true for 1 to 255, and otherwise refused.
@@ -302,7 +398,7 @@ reports, their links to events, and which events are enabled.
   one of its reports or variables is.
 
 **Checking** ([conformity.stet](src/conformity.stet), [verdicts.stet](src/verdicts.stet),
-[omissions.stet](src/omissions.stet), [commands.stet](src/commands.stet))
+[timeline.stet](src/timeline.stet), [commands.stet](src/commands.stet))
 - Of the recipes that were read, a run gets the one with the longest prefix that fits, if any does.
 - A run passes exactly when it has just its recipe's layers, one row each, with every limited value
   present and within its limits, no left-out data counts against it, none of its reports is in
@@ -315,7 +411,7 @@ reports, their links to events, and which events are enabled.
 - The exit code is 0 only if there are runs, and they all pass. With `--run`, it's 0 only if that
   run is there and passes.
 
-**One run alone** ([commands.stet](src/commands.stet))
+**One run alone** ([selection.stet](src/selection.stet), [commands.stet](src/commands.stet))
 - Only the named run's rows or verdict are shown. It keeps all its rows, and passes, is held or fails
   by the same rules as without `--run`.
 - No other run's verdict changes the exit code.
@@ -359,3 +455,19 @@ drawn requests of several kinds in the same way. One script decodes 200,000 laye
 takes under a second and about 180 MB, and checks them against 2,000 recipes in about a second.
 Another reads 200,000 S2F41s, answered or not, which takes under a second. A third checks 200,000
 layers while 20,000 S2F33s wait, in about two seconds.
+
+## Working on the code
+
+Run `stet test --scripts` and `stet prove` after a change. These are the main modules in src/:
+
+| Job | Modules |
+|-|-|
+| The command line, the three commands and what they return | main, commands, outcome |
+| Reading the files | request, recipes, sml, items, protocol |
+| Following requests and replies | replay, conversation, other_requests, setup, doubts |
+| Planning | plan |
+| Turning events into rows | gathering, fates, decode, layers, timeline |
+| Picking a run, judging it and printing it | selection, verdicts, tables |
+
+A module's own tests are beside it. src/end_to_end/ tests what the commands print, src/models/ has
+the plain decoder and checker, and the scripts in test/ run the built program.
